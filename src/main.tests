@@ -1,0 +1,61 @@
+// These tests run the real server on a simulated network, disk and clock.
+import server/access_test { Customer }
+import server/request_search
+import server/scenarios { TestClient, anonymous, as_user, day, kill, start, stored_rows, wait }
+
+fn with_server(scenario: fn()) { scenarios.run(main, scenario) }
+
+fn sign_up(name: Str) -> TestClient {
+  as_user(name).with_login(anonymous().post("/join", "name={name}&password={name}+password", :form))
+}
+
+fn log_in(name: Str) -> TestClient {
+  as_user(name)
+    .with_login(anonymous().post("/login", "name={name}&password={name}+password", :form))
+}
+
+test "a season is saved once for each idempotency key, and survives a crash" with scenarios {
+  with_server(() => {
+    ann = sign_up("ann").with_header("idempotency-key", "k")
+    for _ in 0..2 {
+      expect ann.post("/seasons", `{"title":"Spring"}`).status() == 201
+    }
+
+    kill()
+    start([])
+    expect stored_rows("seasons").size == 1
+  })
+}
+
+test "a season's settings have to be in range" with scenarios {
+  with_server(() => {
+    ann = sign_up("ann")
+    for body in [`{"title":""}`, `{"title":"a","openings":6}`, `{"title":"a","day_minutes":0}`] {
+      expect ann.post("/seasons", body).status() == 400
+    }
+  })
+}
+
+// The next two tests find each route by themselves, starting from this set-up.
+fn set_up_customer(name: Str) -> Customer {
+  (owner, spare) = (sign_up(name), log_in(name))
+  Customer { people: [owner], leavers: [(spare, spare.new_request("POST", "/logout", ""))] }
+}
+
+test "each route keeps customers apart" with scenarios {
+  set_time_limit(5m)
+  access_test.run(with_server, set_up_customer)
+}
+
+test "no sequence of requests breaks a rule" (seed: request_search.Seed) with scenarios {
+  request_search.run(with_server, seed, set_up_customer)
+}
+
+test "an old session needs the password to delete the account" with scenarios {
+  with_server(() => {
+    ann = sign_up("ann")
+    wait(day)
+    expect ann.delete("/me").status() == 403
+    expect ann.call("DELETE", "/me", `{"password":"ann password"}`).status() == 204
+  })
+}
