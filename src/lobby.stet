@@ -1,15 +1,21 @@
-// The routes for setting up a season.
+// The routes for hosting, finding, joining and leaving a season.
 import codec
 import json { Json }
 import server/http { Created, Request, Response, SignedIn }
 import server/verbs { Verbs }
 import ./season { DayMinutes, Openings, Settings, Title }
 import ./state { database }
+import ./views { SeasonView }
 
-pub fn add_routes(edit router: http.Router<Text>) { router.write("POST /seasons", host) }
+pub fn add_routes(edit router: http.Router<Text>) {
+  router.write("POST /seasons", host)
+  router.read("GET /seasons", list)
+  router.read("GET /seasons/:id", show)
+  router.write("POST /seasons/:id/teams", join)
+  router.write("DELETE /seasons/:id/me", leave)
+}
 
 data NewSeason is Json { title: Title, openings: Openings = 3, day_minutes: DayMinutes = 1440 }
-data Hosted is Json { id: Text }
 
 fn host(caller: SignedIn<Text>, request: Request, new: NewSeason) -> Response {
   // The id is also the invitation, so it mustn't be guessable.
@@ -17,6 +23,33 @@ fn host(caller: SignedIn<Text>, request: Request, new: NewSeason) -> Response {
   settings = Settings { title: new.title, openings: new.openings, day_minutes: new.day_minutes }
   database.write(request, caller, (state, tx) => {
     state.host_season(tx, id, settings)
-    Created(Hosted { id }).respond()
+    Created(views.of_season(id, state.season(caller.id, id), caller.id)).respond()
+  })
+}
+
+data Seasons is Json { seasons: List<SeasonView> }
+
+fn list(caller: SignedIn<Text>, request: Request) -> Seasons {
+  database.read(request, state => Seasons {
+    seasons: state.seasons_of(caller.id)
+      .map(((id, season)) => views.of_season(id, season, caller.id)),
+  })
+}
+
+fn show(caller: SignedIn<Text>, request: Request, id: Str) -> SeasonView {
+  database.read(request, state => views.of_season(id, state.season(caller.id, id), caller.id))
+}
+
+fn join(caller: SignedIn<Text>, request: Request, id: Str) -> Response {
+  database.write(request, caller, (state, tx) => {
+    state.join_season(tx, id)
+    Created(views.of_season(id, state.season(caller.id, id), caller.id)).respond()
+  })
+}
+
+fn leave(caller: SignedIn<Text>, request: Request, id: Str) -> Response {
+  database.write(request, caller, (state, tx) => {
+    state.leave_season(tx, id)
+    http.empty(204)
   })
 }

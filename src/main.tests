@@ -1,4 +1,5 @@
 // These tests run the real server on a simulated network, disk and clock.
+import tasks
 import server/access_test { Customer }
 import server/request_search
 import server/scenarios { TestClient, anonymous, as_user, day, kill, start, stored_rows, wait }
@@ -23,7 +24,7 @@ test "a season is saved once for each idempotency key, and survives a crash" wit
 
     kill()
     start([])
-    expect stored_rows("seasons").size == 1
+    expect ann.get("/seasons").int_at("seasons.size") == 1
   })
 }
 
@@ -36,15 +37,59 @@ test "a season's settings have to be in range" with scenarios {
   })
 }
 
+// Returns the new season's path.
+fn host_season(host: TestClient, body: Str = `{"title":"Spring"}`) -> Text {
+  id = host.post("/seasons", body).text_at("id")
+  "/seasons/{id}"
+}
+
+test "whoever has a season's id may join it once, and sees it until they leave" with scenarios {
+  with_server(() => {
+    (ann, bo) = (sign_up("ann"), sign_up("bo"))
+    season = host_season(ann)
+    expect bo.get(season).status() == 404
+    expect bo.post("{season}/teams", "").int_at("your_team") == 0
+    expect bo.post("{season}/teams", "").text_at("error") == "already_joined"
+    expect ann.get(season).text_at("teams.0.recruiter") == "bo"
+
+    expect bo.delete("{season}/me").status() == 204
+    expect bo.get(season).status() == 404
+    expect ann.get(season).int_at("teams.size") == 0
+  })
+}
+
+test "a season is called off if its host leaves before it starts" with scenarios {
+  with_server(() => {
+    (ann, bo) = (sign_up("ann"), sign_up("bo"))
+    season = host_season(ann)
+    expect bo.post("{season}/teams", "").status() == 201
+    expect ann.delete("{season}/me").status() == 204
+    expect bo.get(season).status() == 404 and stored_rows("seasons").is_empty()
+  })
+}
+
+test "when nine ask to join at once, eight get a team" with scenarios {
+  with_server(() => {
+    recruiters = List.filled_by(9, i => sign_up("recruiter{i}"))
+    season = host_season(recruiters[0])
+    statuses = simulate(only: [], () => {
+      tasks.map_index(9, i => recruiters[i].post("{season}/teams", "").status())
+    })
+
+    expect statuses.sorted() == List.filled(8, 201) + [409]
+  })
+}
+
 // The next two tests find each route by themselves, starting from this set-up.
 fn set_up_customer(name: Str) -> Customer {
   (owner, spare) = (sign_up(name), log_in(name))
+  _ = host_season(owner, "\{\"title\":\"{name}\"}")
   Customer { people: [owner], leavers: [(spare, spare.new_request("POST", "/logout", ""))] }
 }
 
 test "each route keeps customers apart" with scenarios {
   set_time_limit(5m)
-  access_test.run(with_server, set_up_customer)
+  access_test.run(with_server, set_up_customer, [:shared("POST /seasons/:id/teams")])
 }
 
 test "no sequence of requests breaks a rule" (seed: request_search.Seed) with scenarios {

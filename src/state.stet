@@ -1,7 +1,8 @@
 // The stored data, who may reach it, and the rules that every change follows.
+import error
 import server/saved_state { Tx }
 import server/store
-import ./season { Season, Settings }
+import ./season { Recruiter, Season, Settings }
 
 data SeasonIndexes { member: store.Index<Text> }
 
@@ -19,14 +20,44 @@ pub const database = saved_state.Database<State>.new()
 
 const max_seasons_per_member = 100
 
+// To anyone but its members, a season is a 404, as if it didn't exist.
+pub fn State.season(self, member: Str, id: Str) -> Season {
+  claim if succeeds { result.has_member(member) }
+
+  season = error.found(@seasons.get(id))
+  if not season.has_member(member) { fail error.not_found() }
+  season
+}
+
+pub fn State.seasons_of(self, member: Str) -> List<(Text, Season)> {
+  @seasons.all_with_key(it => it.member, member).to_list()
+}
+
 pub fn State.host_season(edit self, tx: Tx, id: Str, take settings: Settings) {
   @seasons.insert(id, Season(settings, tx.user_id))
+}
+
+// This is the one way in for someone who isn't a member yet. Knowing the id is their invitation.
+pub fn State.join_season(edit self, tx: Tx, id: Str) {
+  var season = error.found(@seasons.get(id))
+  member = error.found(tx.members.get(tx.user_id))
+  season.join(Recruiter { id: tx.user_id, name: member.name }) catch refusal {
+    fail refusal.to_error()
+  }
+
+  @seasons.put(id, season)
+}
+
+pub fn State.leave_season(edit self, tx: Tx, id: Str) {
+  var season = @season(tx.user_id, id)
+  season.leave(tx.user_id)
+  if season.is_abandoned() { @seasons.remove(id) } else { @seasons.put(id, season) }
 }
 
 // The library calls this as the member who deleted their account.
 pub fn State.remove_member(edit self, edit tx: Tx, _member_id: Str) {
   State { seasons: _ } = self  // A new table won't compile until it's listed here.
-  for id in @seasons.all_with_key(it => it.member, tx.user_id).keys() { @seasons.remove(id) }
+  for id in @seasons.all_with_key(it => it.member, tx.user_id).keys() { @leave_season(tx, id) }
 }
 
 pub State is saved_state.Stored {
@@ -36,7 +67,13 @@ pub State is saved_state.Stored {
   fn rules(before: State, after: State, edit tx: Tx) {
     State { seasons } = after  // A new table won't compile until it's listed here.
 
-    by_members = seasons.all_old_rows(before.seasons, season => season.has_member(tx.user_id))
+    by_members = seasons.all_changes(before.seasons, (_, was, now) => match (was, now) {
+      (some(earlier), some(later)) =>
+        earlier.has_member(tx.user_id) or later.is_joined_by(tx.user_id, earlier)
+      (some(only), none) | (none, some(only)) => only.has_member(tx.user_id)
+      (none, none) => true
+    })
+
     tx.guard_rule("only its members change a season", by_members)
 
     tx.guard_rule(

@@ -4,7 +4,7 @@
 const settings = Settings { title: "Spring", openings: 1, day_minutes: 60 }
 
 // Returns whether the rules let `user_id` make this edit, when Ann hosts the season "0".
-fn is_allowed(user_id: Str, make_edit: fn(edit State)) -> Bool {
+fn is_allowed<E>(user_id: Str, make_edit: fn(edit State) fails E) -> Bool {
   var before = State {}
   add_season(edit before, "ann", 0)
   var after = copy before, tx = saved_state.fake_tx(user_id, Moment.epoch())
@@ -21,6 +21,16 @@ test "only its members change a season" {
   expect is_allowed("ann", state => state.seasons.remove("0"))
   expect not is_allowed("bo", state => state.seasons.remove("0"))
   expect not is_allowed("bo", state => add_season(edit state, "bo", 0))
+}
+
+fn add_team(edit state: State, member: Str) {
+  expect state.seasons.update("0", season => season.join(Recruiter { id: member, name: member }))
+}
+
+test "an outsider may add their own team to a season, and no other" {
+  expect is_allowed("bo", state => add_team(edit state, "bo"))
+  expect not is_allowed("bo", state => add_team(edit state, "cy"))
+  expect not is_allowed("bo", state => for member in ["cy", "bo"] { add_team(edit state, member) })
 }
 
 test "a member is in at most 100 seasons" {
