@@ -3,7 +3,8 @@ import codec
 import json { Json }
 import server/http { Created, Request, Response, SignedIn }
 import server/verbs { Verbs }
-import ./season { DayMinutes, Openings, Settings, Title }
+import ./cast { Openings }
+import ./season { DayMinutes, Settings, Title }
 import ./state { database }
 import ./views { SeasonView }
 

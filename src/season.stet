@@ -1,11 +1,9 @@
 // A season as its people meet it: who hosts it, who plays, and how it's set up.
 import server/store
+import ./cast { Openings, max_teams }
 import ./refusal { Refusal }
 
-const max_teams = 8
-
 pub type Title = Text where 1 <= it.char_count() <= 80
-pub type Openings = Int where 1 <= it <= 5
 pub type DayMinutes = Int where 1 <= it <= 1440
 
 pub data Settings { title: Title, openings: Openings, day_minutes: DayMinutes }
