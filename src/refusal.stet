@@ -1,9 +1,16 @@
 // The reasons why the game refuses a request. A case's name is the code that the client gets.
 import error
 
-pub table Refusal | status: u16 | message: error.Sentence {
-  already_joined  | 409         | "You already have a team in this season."
-  season_full     | 409         | "A season has at most 8 teams."
+pub table Refusal   | status: u16 | message: error.Sentence {
+  already_joined    | 409         | "You already have a team in this season."
+  season_full       | 409         | "A season has at most 8 teams."
+  season_over       | 409         | "The season is over."
+  no_such_candidate | 404         | "There's no such candidate."
+  candidate_gone    | 409         | "She has been hired or has walked away."
+  deadline_passed   | 409         | "The deadline can't be before today."
+  already_offered   | 409         | "She already has a live offer from you."
+  no_free_opening   | 409         | "Each of your openings has a hire or a live offer."
+  no_unseen_offer   | 404         | "Only an offer that you made today can be taken back."
 }
 
 pub fn Refusal.to_error(self) -> error.Error { error.new(@status, @message, code: "{self}") }

@@ -1,0 +1,122 @@
+// The job market: the offers that companies make, and how candidates answer them.
+import server/store
+import ./cast { Cast, Day, Seat, season_days }
+import ./refusal { Refusal }
+
+pub type Decline = not_interested | prefers_another_offer | waiting_for_better
+
+// An offer is `sent` until its first night, when the candidate sees it.
+pub type Status = sent | held | accepted | declined(Decline)
+
+// The candidate has to answer by the night of the deadline.
+pub data Offer {
+  company: Seat,
+  candidate: Size,
+  made_on: Day,
+  deadline: Day,
+  status: Status = :sent,
+}
+
+pub fn Offer.is_live(self) -> Bool { @status is :sent | :held }
+
+pub fn Offer.is_accepted(self) -> Bool { @status is :accepted }
+
+pub type Nights = Int where 0 <= it <= season_days
+
+pub type Market {
+  pub readonly cast: Cast,
+  pub readonly nights: Nights = 0,  // how many have passed
+  pub readonly offers: List<Offer> = [],
+}
+  claim every offer in @offers {
+    offer.company < @cast.companies.size and offer.candidate < @cast.candidates.size
+  }
+
+  // No company has more live offers and hires than openings.
+  // allow(slow-guard): there are at most 8 companies
+  claim every seat, company in @cast.companies {
+    @offers.count(offer => offer.company == seat and offer.status is not :declined(_))
+      <= company.openings
+  }
+
+pub Market is store.Row
+pub Market is Equal
+
+pub fn Market.new(take cast: Cast) -> Market { Market { cast } }
+
+pub fn Market.is_over(self) -> Bool { @nights == season_days }
+
+pub fn Market.today(self) -> Day {
+  if @is_over() { fail Refusal.season_over }
+  @nights + 1
+}
+
+pub type Whereabouts = not_arrived | looking | hired(Seat) | walked_away
+
+pub fn Market.whereabouts(self, candidate: Size) -> Whereabouts {
+  if @offers.first_where(offer => offer.candidate == candidate and offer.is_accepted())
+      is some(offer) {
+    return :hired(offer.company)
+  }
+
+  person = @cast.candidates[candidate]
+  if @nights >= person.leaves_on {
+    :walked_away
+  } else if @nights + 1 < person.arrives_on {
+    :not_arrived
+  } else {
+    :looking
+  }
+}
+
+// Refuses anyone who can't be interviewed or made an offer today.
+pub fn Market.require_looking(self, candidate: Size) {
+  if candidate >= @cast.candidates.size { fail Refusal.no_such_candidate }
+  match @whereabouts(candidate) {
+    :looking => {}
+    :not_arrived => fail Refusal.no_such_candidate
+    :hired(_) | :walked_away => fail Refusal.candidate_gone
+  }
+}
+
+// The openings that have neither a hire nor a live offer.
+pub fn Market.free_openings(self, company: Seat) -> Int {
+  taken =
+    @offers.count(offer => offer.company == company and (offer.is_live() or offer.is_accepted()))
+  @cast.companies[company].openings - taken
+}
+
+pub fn Market.make_offer(edit self, company: Seat, candidate: Size, deadline: Day) {
+  claim if fails { self == old self }
+  claim if succeeds {
+    @offers == old @offers + [Offer { company, candidate, made_on: @nights + 1, deadline }]
+  }
+
+  today = @today()
+  @require_looking(candidate)
+  if deadline < today { fail Refusal.deadline_passed }
+  if @offers.any(offer => offer.is_between(company, candidate) and offer.is_live()) {
+    fail Refusal.already_offered
+  }
+
+  if @free_openings(company) <= 0 { fail Refusal.no_free_opening }
+  @offers.push(Offer { company, candidate, made_on: today, deadline })
+}
+
+pub fn Offer.is_between(self, company: Seat, candidate: Size) -> Bool {
+  @company == company and @candidate == candidate
+}
+
+// An offer can be taken back only until the candidate has seen it.
+pub fn Market.take_back_offer(edit self, company: Seat, candidate: Size) {
+  claim every offer in old @offers {
+    if offer.company != company or offer.status is not :sent { @offers.has(offer) }
+  }
+
+  claim every offer in @offers { (old @offers).has(offer) }
+
+  at = @offers.find_where(offer => offer.is_between(company, candidate) and offer.status is :sent)
+    else fail Refusal.no_unseen_offer
+
+  _ = @offers.remove(at)
+}

@@ -1,0 +1,48 @@
+// Small hand-made casts, for tests.
+import arrays
+import ./cast {
+  Appeal, BySkill, Candidate, Cast, Company, Day, Interviewer, Openings, Score, by_skill,
+}
+
+// Its panel is fair, harsh, soft and fair, with blind spots in the order of the skills.
+pub fn company(openings: Openings) -> Company {
+  Company {
+    name: "Dovetail",
+    business: "makes furniture",
+    openings,
+    needs: BySkill { craft: 40, judgment: 30, communication: 20, teamwork: 10 },
+    perks: [:stability],
+    panel: [
+      Interviewer { name: "Fay", harshness: 0, blind_spot: :craft },
+      Interviewer { name: "Hal", harshness: 20, blind_spot: :judgment },
+      Interviewer { name: "Sol", harshness: -20, blind_spot: :communication },
+      Interviewer { name: "Fin", harshness: 0, blind_spot: :teamwork },
+    ],
+  }
+}
+
+// She has the same score in every skill, which is then her fit at any company.
+pub fn candidate(
+  appeal: [Appeal],
+  fit: Score = 70,
+  settles_on: Day = 1,
+  leaves_on: Day = 21,
+) -> Candidate {
+  Candidate {
+    name: "Ada Eze",
+    background: "5 years at a ferry line",
+    resume_stars: 3,
+    skills: by_skill(_ => fit),
+    polish: fit,
+    cares_about: :stability,
+    appeal: arrays.map([0, 1, 2, 3, 4, 5, 6, 7], seat => appeal.get(seat) else 0),
+    arrives_on: 1,
+    settles_on,
+    leaves_on,
+  }
+}
+
+// Three companies, with as many openings each.
+pub fn with_candidates(take candidates: List<Candidate>, openings: Openings = 1) -> Cast {
+  Cast { companies: List.filled(3, company(openings)), candidates }
+}
