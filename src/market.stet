@@ -39,6 +39,21 @@ pub type Market {
       <= company.openings
   }
 
+  // A candidate accepts at most one offer, and has then declined all the others.
+  // allow(slow-guard): the inner loop runs once for each hire, and there are at most 40
+  claim every at, taken in @offers {
+    if taken.status is :accepted {
+      every other_at, other in @offers {
+        if other.candidate == taken.candidate and other_at != at { other.status is :declined(_) }
+      }
+    }
+  }
+
+  // No offer is still open after the night of its deadline.
+  claim every offer in @offers {
+    if offer.status is :sent | :held { @nights < offer.deadline }
+  }
+
 pub Market is store.Row
 pub Market is Equal
 
@@ -119,4 +134,93 @@ pub fn Market.take_back_offer(edit self, company: Seat, candidate: Size) {
     else fail Refusal.no_unseen_offer
 
   _ = @offers.remove(at)
+}
+
+// Every candidate answers the offers in her hand. They all answer at once, from the market as it
+// was at dusk, so their order makes no difference.
+pub fn Market.pass_night(edit self) {
+  claim fails == (old @nights == season_days)
+  claim if succeeds { @nights == old @nights + 1 }
+  claim @cast == old @cast and @offers.size == (old @offers).size
+
+  // Only the status of a live offer changes, so a hire is never undone.
+  claim every at, offer in old @offers {
+    @offers[at]
+      == if offer.status is :sent | :held {
+        Offer { ..offer, status: @offers[at].status }
+      } else {
+        offer
+      }
+  }
+
+  // She never takes an offer that she likes less than another in hand, or than the job she has.
+  claim every at, offer in old @offers {
+    if offer.status is not :accepted and @offers[at].status is :accepted {
+      appeal = @cast.candidates[offer.candidate].appeal
+      appeal[offer.company] > 0 and every other in old @offers {
+        if other.candidate == offer.candidate and other.status is :sent | :held {
+          appeal[other.company] <= appeal[offer.company]
+        }
+      }
+    }
+  }
+
+  tonight = @today()
+  answered =
+    List.filled_by(@offers.size, at => Offer { ..@offers[at], status: @answer(at, tonight) })
+  @offers = answered
+  @nights = tonight
+}
+
+fn Market.answer(self, at: Size, tonight: Day) -> Status {
+  offer = @offers[at]
+  if not offer.is_live() { return offer.status }
+  if @appeal(offer) <= 0 { return :declined(:not_interested) }
+  if not @is_favorite(at) { return :declined(:prefers_another_offer) }
+
+  person = @cast.candidates[offer.candidate]
+  if tonight >= person.leaves_on or not @could_do_better(offer) { return :accepted }
+  if tonight < offer.deadline { return :held }
+
+  // She doesn't gamble away an offer that she has turned others down for.
+  if tonight >= person.settles_on or @has_beaten_another(at) { return :accepted }
+  :declined(:waiting_for_better)
+}
+
+fn Market.appeal(self, offer: Offer) -> Int {
+  @cast.candidates[offer.candidate].appeal[offer.company]
+}
+
+// Whether this is the best offer in her hand. Of two that she likes as well, the earlier wins.
+fn Market.is_favorite(self, at: Size) -> Bool {
+  offer = @offers[at]
+  every other_at, other in @offers {
+    other.candidate != offer.candidate
+      or not other.is_live()
+      or @appeal(other) < @appeal(offer)
+      or (@appeal(other) == @appeal(offer) and at <= other_at)
+  }
+}
+
+// Whether a company that she'd like more is still hiring. Hires are public, but offers aren't.
+fn Market.could_do_better(self, offer: Offer) -> Bool {
+  appeal = @cast.candidates[offer.candidate].appeal
+  any seat, company in @cast.companies {
+    appeal[seat] > appeal[offer.company] and @hires(seat).size < company.openings
+  }
+}
+
+// Whether she has declined an offer because she had a better one, or is about to.
+fn Market.has_beaten_another(self, at: Size) -> Bool {
+  any other_at, other in @offers {
+    other_at != at
+      and other.candidate == @offers[at].candidate
+      and (other.status is :declined(:prefers_another_offer)
+        or (other.is_live() and @appeal(other) > 0))
+  }
+}
+
+// The offers of this company's that were accepted.
+pub fn Market.hires(self, company: Seat) -> List<Offer> {
+  @offers.filter(offer => offer.company == company and offer.is_accepted())
 }

@@ -1,8 +1,11 @@
-// Small hand-made casts, for tests.
+// Small casts and markets, for tests.
 import arrays
+import random
 import ./cast {
   Appeal, BySkill, Candidate, Cast, Company, Day, Interviewer, Openings, Score, by_skill,
 }
+import ./invent
+import ./market { Market }
 
 // Its panel is fair, harsh, soft and fair, with blind spots in the order of the skills.
 pub fn company(openings: Openings) -> Company {
@@ -45,4 +48,21 @@ pub fn candidate(
 // Three companies, with as many openings each.
 pub fn with_candidates(take candidates: List<Candidate>, openings: Openings = 1) -> Cast {
   Cast { companies: List.filled(3, company(openings)), candidates }
+}
+
+// A whole season, in which companies crowd a few candidates with offers.
+pub fn played_at_random(seed: Int) -> Market {
+  var rng = random.new(seed)
+  teams = rng.between(1, 5)
+  var market = Market(invent.cast(edit rng, teams, rng.between(1, 3)))
+  for day in 1..=21 {
+    for _ in 0..rng.below(5) {
+      deadline = min(day + rng.below(6), 21)
+      market.make_offer(rng.below(teams), rng.below(4 + day / 2), deadline) catch _ {}
+    }
+
+    market.pass_night()
+  }
+
+  market
 }
