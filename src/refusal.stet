@@ -15,6 +15,7 @@ pub table Refusal    | status: u16 | message: error.Sentence {
   out_of_hours       | 409         | "You don't have that many interview hours left."
   interviewer_busy   | 409         | "An interviewer has only 2 hours a day."
   no_interview_today | 404         | "She has no interview with you today."
+  not_interviewed    | 409         | "You need an interview note on her before you make an offer."
 }
 
 pub fn Refusal.to_error(self) -> error.Error { error.new(@status, @message, code: "{self}") }

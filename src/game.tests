@@ -1,0 +1,41 @@
+test "a company can make an offer only once it has its own note on her" {
+  var game = Game(1, teams: 2, openings: 1)
+  game.play(0, :interview(0, 0, 1))
+  expect game.play(0, :offer(0, 5)) fails :not_interviewed
+  game.pass_night()
+  expect game.play(1, :offer(0, 5)) fails :not_interviewed
+  expect game.play(0, :offer(0, 5)) succeeds
+}
+
+test "an interview can't be canceled once its note is back" {
+  var game = Game(1, teams: 2, openings: 1)
+  game.play(0, :interview(0, 0, 1))
+  game.pass_night()
+  expect game.play(0, :cancel_interview(0)) fails :no_interview_today
+}
+
+test "only someone who is looking can be interviewed" {
+  var game = Game(1, teams: 2, openings: 1)
+  people = game.market.cast.candidates
+  expect game.play(0, :interview(each(people.size - 1, people.size), 0, 1)) fails :no_such_candidate
+
+  early = people.find_min_by(person => person.leaves_on) else panic("there are candidates")
+  for _ in 0..people[early].leaves_on { game.pass_night() }
+  expect game.play(0, :interview(early, 0, 1)) fails :candidate_gone
+}
+
+test "a team's notes don't depend on its rivals' interviews" (seed: u64) {
+  var quiet = Game(seed, teams: 2, openings: 1), busy = copy quiet
+  busy.play(0, :interview(0, 0, 1))
+  quiet.play(1, :interview(0, 0, 1))
+  busy.play(1, :interview(0, 0, 1))
+  quiet.pass_night()
+  busy.pass_night()
+  expect quiet.schedules[1] == busy.schedules[1]
+}
+
+test "no move is made after the season" (move: Move) {
+  var game = Game(1, teams: 1, openings: 1)
+  for _ in 0..21 { game.pass_night() }
+  expect game.play(0, move) fails :season_over
+}
