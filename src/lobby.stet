@@ -1,4 +1,4 @@
-// The routes for hosting, finding, joining and leaving a season.
+// The routes for hosting, finding, joining, starting and leaving a season.
 import codec
 import json { Json }
 import server/http { Created, Request, Response, SignedIn }
@@ -13,6 +13,7 @@ pub fn add_routes(edit router: http.Router<Text>) {
   router.read("GET /seasons", list)
   router.read("GET /seasons/:id", show)
   router.write("POST /seasons/:id/teams", join)
+  router.write("POST /seasons/:id/start", start)
   router.write("DELETE /seasons/:id/me", leave)
 }
 
@@ -45,6 +46,14 @@ fn join(caller: SignedIn<Text>, request: Request, id: Str) -> Response {
   database.write(request, caller, (state, tx) => {
     state.join_season(tx, id)
     Created(views.of_season(id, state.season(caller.id, id), caller.id)).respond()
+  })
+}
+
+fn start(caller: SignedIn<Text>, request: Request, id: Str) -> Response {
+  seed = Random.bytes(8).load_le64(0)
+  database.write(request, caller, (state, tx) => {
+    season = state.change_season(tx, id, season => season.start(tx.user_id, seed))
+    http.json_of(200, views.of_season(id, season, caller.id))
   })
 }
 

@@ -1,8 +1,11 @@
 // These tests run the real server on a simulated network, disk and clock.
+import json
 import tasks
 import server/access_test { Customer }
 import server/request_search
-import server/scenarios { TestClient, anonymous, as_user, day, kill, start, stored_rows, wait }
+import server/scenarios {
+  TestClient, anonymous, as_user, becomes_true, day, kill, start, stored_rows, wait,
+}
 
 fn with_server(scenario: fn()) { scenarios.run(main, scenario) }
 
@@ -80,10 +83,51 @@ test "when nine ask to join at once, eight get a team" with scenarios {
   })
 }
 
+// Starts a season that the first team hosts, and returns its path.
+fn start_season(teams: [TestClient], body: Str = `{"title":"Spring"}`) -> Text {
+  season = host_season(teams[0], body)
+  for team in teams { expect team.post("{season}/teams", "").status() == 201 }
+  expect teams[0].post("{season}/start", "").text_at("phase") == "playing"
+  season
+}
+
+test "only the host starts a season, once it has a team, and then nobody joins" with scenarios {
+  with_server(() => {
+    (ann, bo) = (sign_up("ann"), sign_up("bo"))
+    season = host_season(ann)
+    expect ann.post("{season}/start", "").text_at("error") == "no_teams"
+    expect bo.post("{season}/teams", "").status() == 201
+    expect bo.get("{season}/candidates").text_at("error") == "not_started"
+    expect bo.post("{season}/start", "").status() == 403
+    expect ann.post("{season}/start", "").int_at("day") == 1
+    expect ann.post("{season}/start", "").text_at("error") == "already_started"
+    expect ann.post("{season}/teams", "").text_at("error") == "already_started"
+
+    // Six more have yet to arrive.
+    expect bo.get("{season}/candidates").int_at("candidates.size") == 10
+    expect bo.get("{season}/candidates").body == ann.get("{season}/candidates").body
+  })
+}
+
+test "a started season outlasts its host, and is deleted when its last member leaves"
+    with scenarios {
+  with_server(() => {
+    (ann, bo) = (sign_up("annabel"), sign_up("bo"))
+    season = start_season([ann, bo])
+    expect ann.delete("/me").status() == 204
+    expect becomes_true(1m, () => not bo.get(season).contains("annabel"))
+    expect bo.get(season).int_at("your_team") == 1
+    expect bo.delete("{season}/me").status() == 204
+    expect stored_rows("seasons").is_empty()
+  })
+}
+
 // The next two tests find each route by themselves, starting from this set-up.
 fn set_up_customer(name: Str) -> Customer {
   (owner, spare) = (sign_up(name), log_in(name))
-  _ = host_season(owner, "\{\"title\":\"{name}\"}")
+  settings = json.object().put("title", name).put("openings", 1).finish()
+  _ = host_season(owner, settings)
+  _ = start_season([owner], settings)
   Customer { people: [owner], leavers: [(spare, spare.new_request("POST", "/logout", ""))] }
 }
 

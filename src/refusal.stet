@@ -16,6 +16,15 @@ pub table Refusal    | status: u16 | message: error.Sentence {
   interviewer_busy   | 409         | "An interviewer has only 2 hours a day."
   no_interview_today | 404         | "She has no interview with you today."
   not_interviewed    | 409         | "You need an interview note on her before you make an offer."
+  not_host           | 403         | "Only the host can do that."
+  no_teams           | 409         | "A season needs a team before it can start."
+  already_started    | 409         | "The season has already started."
+  not_started        | 409         | "The season hasn't started."
 }
 
-pub fn Refusal.to_error(self) -> error.Error { error.new(@status, @message, code: "{self}") }
+// Runs part of the game for a route, whose failures have to be Errors.
+pub fn as_error<T>(run: fn() -> T fails Refusal) -> T {
+  run() catch refusal {
+    fail error.new(refusal.status, refusal.message, code: "{refusal}")
+  }
+}

@@ -1,6 +1,7 @@
 // A season as its people meet it: who hosts it, who plays, and how it's set up.
 import server/store
-import ./cast { Openings, max_teams }
+import ./cast { Openings, Seat, max_teams }
+import ./game { Game }
 import ./refusal { Refusal }
 
 pub type Title = Text where 1 <= it.char_count() <= 80
@@ -8,13 +9,17 @@ pub type DayMinutes = Int where 1 <= it <= 1440
 
 pub data Settings { title: Title, openings: Openings, day_minutes: DayMinutes }
 pub data Recruiter { id: Text, name: Text }
-pub data Team { recruiter: Recruiter }
+
+// A team whose recruiter has left keeps its hires, and its offers run their course.
+pub data Team { recruiter: Recruiter? }
 
 pub type Season {
   pub readonly settings: Settings,
   pub readonly host: Text?,
   pub readonly teams: List<Team> = [],
+  pub readonly game: Game? = none,  // none until the season starts
 } where teams.size <= max_teams
+  claim if @game is some(game) { game.schedules.size == @teams.size }
 
 pub Season is store.Row
 pub Season is Equal
@@ -23,7 +28,7 @@ pub fn Season.new(take settings: Settings, host: Str) -> Season { Season { setti
 
 // The ids of the members who may see this season. The host may also have a team.
 pub fn Season.members(self) -> List<Text> {
-  var ids = @teams.map(team => team.recruiter.id)
+  var ids = @teams.filter_map(team => team.recruiter?.id)
   if @host is some(host) { ids.push_unique(host) }
   ids
 }
@@ -32,28 +37,41 @@ pub fn Season.has_member(self, member: Str) -> Bool { @members().has(member) }
 
 pub fn Season.is_host(self, member: Str) -> Bool { @host is some(host) and host == member }
 
-pub fn Season.seat_of(self, member: Str) -> Int? {
-  @teams.find_where(team => team.recruiter.id == member)
+pub fn Season.seat_of(self, member: Str) -> Seat? {
+  try @teams.find_where(team => team.recruiter is some(recruiter) and recruiter.id == member)
 }
 
 pub fn Season.join(edit self, take recruiter: Recruiter) {
   if @seat_of(recruiter.id) is not none { fail Refusal.already_joined }
+  if @game is not none { fail Refusal.already_started }
   if @teams.size == max_teams { fail Refusal.season_full }
   @teams.push(Team { recruiter })
 }
 
 // Whether all that has happened since `earlier` is that this member joined.
 pub fn Season.is_joined_by(self, member: Str, earlier: Season) -> Bool {
-  newest = @teams.last() else return false
+  newest = @teams.last()?.recruiter else return false
   var joined = copy earlier
-  joined.join(newest.recruiter) catch _ { return false }
-  newest.recruiter.id == member and self == joined
+  joined.join(newest) catch _ { return false }
+  newest.id == member and self == joined
 }
 
 pub fn Season.leave(edit self, member: Str) {
   if @is_host(member) { @host = none }
-  if @seat_of(member) is some(seat) { _ = @teams.remove(seat) }
+  seat = @seat_of(member) else return
+  if @game is none { _ = @teams.remove(seat) } else { @teams[seat].recruiter = none }
 }
 
-// Nobody but the host could start it.
-pub fn Season.is_abandoned(self) -> Bool { @host is none }
+// A season that hasn't started needs its host. After that, it lasts while anyone is left.
+pub fn Season.is_abandoned(self) -> Bool {
+  if @game is none { @host is none } else { @members().is_empty() }
+}
+
+pub fn Season.start(edit self, member: Str, seed: u64) {
+  if not @is_host(member) { fail Refusal.not_host }
+  if @game is not none { fail Refusal.already_started }
+  if @teams.is_empty() { fail Refusal.no_teams }
+  @game = Game(seed, @teams.size, @settings.openings)
+}
+
+pub fn Season.started_game(self) -> read Game { @game else fail Refusal.not_started }

@@ -2,6 +2,7 @@
 import error
 import server/saved_state { Tx }
 import server/store
+import ./refusal { Refusal }
 import ./season { Recruiter, Season, Settings }
 
 data SeasonIndexes { member: store.Index<Text> }
@@ -41,11 +42,21 @@ pub fn State.host_season(edit self, tx: Tx, id: Str, take settings: Settings) {
 pub fn State.join_season(edit self, tx: Tx, id: Str) {
   var season = error.found(@seasons.get(id))
   member = error.found(tx.members.get(tx.user_id))
-  season.join(Recruiter { id: tx.user_id, name: member.name }) catch refusal {
-    fail refusal.to_error()
-  }
-
+  refusal.as_error(() => season.join(Recruiter { id: tx.user_id, name: member.name }))
   @seasons.put(id, season)
+}
+
+// Edits a season for one of its members, and returns it as it then is.
+pub fn State.change_season(
+  edit self,
+  tx: Tx,
+  id: Str,
+  change: fn(edit Season) fails Refusal,
+) -> Season {
+  var season = @season(tx.user_id, id)
+  refusal.as_error(() => change(edit season))
+  @seasons.put(id, season)
+  season
 }
 
 pub fn State.leave_season(edit self, tx: Tx, id: Str) {
