@@ -4,7 +4,7 @@ import tasks
 import server/access_test { Customer }
 import server/request_search
 import server/scenarios {
-  TestClient, anonymous, as_user, becomes_true, day, kill, start, stored_rows, wait,
+  Reply, TestClient, anonymous, as_user, becomes_true, day, kill, start, stored_rows, wait,
 }
 
 fn with_server(scenario: fn()) { scenarios.run(main, scenario) }
@@ -122,12 +122,52 @@ test "a started season outlasts its host, and is deleted when its last member le
   })
 }
 
+fn interview(team: TestClient, season: Str, candidate: Int, interviewer: Int = 0) -> Reply {
+  body = json.object().put("candidate", candidate).put("interviewer", interviewer).finish()
+  team.post("{season}/interviews", body)
+}
+
+fn offer(team: TestClient, season: Str, candidate: Int, deadline: Int) -> Reply {
+  body = json.object().put("candidate", candidate).put("deadline", deadline).finish()
+  team.post("{season}/offers", body)
+}
+
+test "a team books and cancels interviews, and can't make an offer before it has a note"
+    with scenarios {
+  with_server(() => {
+    (ann, bo) = (sign_up("ann"), sign_up("bo"))
+    season = start_season([ann, bo])
+    booked = interview(bo, season, 3, interviewer: 2)
+    expect booked.int_at("hours_left") == 39 and booked.int_at("panel.2.free_hours") == 1
+    expect ann.get("{season}/desk").int_at("hours_left") == 40
+    expect offer(bo, season, 3, 5).text_at("error") == "not_interviewed"
+    expect ann.delete("{season}/interviews/3").status() == 404
+    expect bo.delete("{season}/interviews/3").int_at("hours_left") == 40
+
+    expect interview(bo, season, 1000).status() == 404
+    expect interview(bo, season, -1).status() == 400
+    expect interview(bo, season, 0, interviewer: 4).status() == 400
+    expect offer(bo, season, 3, 22).status() == 400
+  })
+}
+
+test "a host with no team has no desk and no moves" with scenarios {
+  with_server(() => {
+    (ann, bo) = (sign_up("ann"), sign_up("bo"))
+    season = host_season(ann)
+    expect bo.post("{season}/teams", "").status() == 201
+    expect ann.post("{season}/start", "").status() == 200
+    expect ann.get("{season}/desk").status() == 403 and interview(ann, season, 0).status() == 403
+  })
+}
+
 // The next two tests find each route by themselves, starting from this set-up.
 fn set_up_customer(name: Str) -> Customer {
   (owner, spare) = (sign_up(name), log_in(name))
   settings = json.object().put("title", name).put("openings", 1).finish()
   _ = host_season(owner, settings)
-  _ = start_season([owner], settings)
+  season = start_season([owner], settings)
+  expect interview(owner, season, 0).status() == 200
   Customer { people: [owner], leavers: [(spare, spare.new_request("POST", "/logout", ""))] }
 }
 

@@ -20,6 +20,7 @@ pub table Refusal    | status: u16 | message: error.Sentence {
   no_teams           | 409         | "A season needs a team before it can start."
   already_started    | 409         | "The season has already started."
   not_started        | 409         | "The season hasn't started."
+  not_playing        | 403         | "You have no team in this season."
 }
 
 // Runs part of the game for a route, whose failures have to be Errors.

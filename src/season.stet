@@ -1,7 +1,7 @@
 // A season as its people meet it: who hosts it, who plays, and how it's set up.
 import server/store
 import ./cast { Openings, Seat, max_teams }
-import ./game { Game }
+import ./game { Game, Move }
 import ./refusal { Refusal }
 
 pub type Title = Text where 1 <= it.char_count() <= 80
@@ -75,3 +75,13 @@ pub fn Season.start(edit self, member: Str, seed: u64) {
 }
 
 pub fn Season.started_game(self) -> read Game { @game else fail Refusal.not_started }
+
+pub fn Season.player_seat(self, member: Str) -> Seat {
+  @seat_of(member) else fail Refusal.not_playing
+}
+
+pub fn Season.play(edit self, member: Str, move: Move) {
+  seat = @player_seat(member)
+  edit game = @game else fail Refusal.not_started
+  game.play(seat, move)
+}
