@@ -52,7 +52,7 @@ fn join(caller: SignedIn<Text>, request: Request, id: Str) -> Response {
 fn start(caller: SignedIn<Text>, request: Request, id: Str) -> Response {
   seed = Random.bytes(8).load_le64(0)
   database.write(request, caller, (state, tx) => {
-    season = state.change_season(tx, id, season => season.start(tx.user_id, seed))
+    season = state.change_season(tx, id, season => season.start(tx.user_id, seed, tx.now))
     http.json_of(200, views.of_season(id, season, caller.id))
   })
 }

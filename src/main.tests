@@ -4,8 +4,10 @@ import tasks
 import server/access_test { Customer }
 import server/request_search
 import server/scenarios {
-  Reply, TestClient, anonymous, as_user, becomes_true, day, kill, start, stored_rows, wait,
+  Reply, TestClient, anonymous, as_user, becomes_true, day, kill, power_loss, start, stored_rows,
+  wait,
 }
+import server/two_worlds
 
 fn with_server(scenario: fn()) { scenarios.run(main, scenario) }
 
@@ -161,6 +163,106 @@ test "a host with no team has no desk and no moves" with scenarios {
   })
 }
 
+fn ready(team: TestClient, season: Str, today: Int) -> Reply {
+  team.post("{season}/ready", json.object().put("day", today).finish())
+}
+
+test "night falls when every team is ready, and brings the notes" with scenarios {
+  with_server(() => {
+    (ann, bo) = (sign_up("ann"), sign_up("bo"))
+    season = start_season([ann, bo])
+    expect not interview(ann, season, 0).contains("remark")
+    for _ in 0..2 { expect ready(ann, season, 1).int_at("day") == 1 }
+    expect ready(bo, season, 1).int_at("day") == 2
+    expect ready(bo, season, 1).text_at("error") == "wrong_day"
+    expect ann.get("{season}/desk").text_at("interviews.0.note.remark") != ""
+
+    expect offer(ann, season, 0, 5).int_at("free_openings") == 2
+    expect ann.delete("{season}/offers/0").int_at("free_openings") == 3
+
+    // Nobody waits for a recruiter who has left.
+    expect ready(ann, season, 2).int_at("day") == 2
+    expect bo.delete("{season}/me").status() == 204
+    expect ann.get(season).int_at("day") == 3
+  })
+}
+
+test "night falls by the clock, an outage costs one day at most, and the season ends"
+    with scenarios {
+  with_server(() => {
+    ann = sign_up("ann")
+    season = start_season([ann], `{"title":"Spring","day_minutes":10}`)
+    wait(9m)
+    expect ann.get(season).int_at("day") == 1
+    wait(2m)
+    expect ann.get(season).int_at("day") == 2
+
+    power_loss()
+    wait(day)
+    start([])
+    wait(9m)
+    expect ann.get(season).int_at("day") == 3
+
+    for _ in 3..21 { wait(10m) }
+    expect ann.get(season).int_at("day") == 21
+    wait(10m)
+    expect ann.get(season).text_at("phase") == "over"
+    expect interview(ann, season, 0).text_at("error") == "season_over"
+    expect ready(ann, season, 21).text_at("error") == "season_over"
+  })
+}
+
+test "of three offers sent at once for one opening, one is made" with scenarios {
+  with_server(() => {
+    ann = sign_up("ann")
+    season = start_season([ann], `{"title":"Spring","openings":1}`)
+    for i in 0..3 {
+      expect interview(ann, season, i, interviewer: i).status() == 200
+    }
+
+    expect ready(ann, season, 1).status() == 200
+    statuses = simulate(only: [], () => tasks.map_index(3, i => offer(ann, season, i, 9).status()))
+    expect statuses.sorted() == [200, 409, 409]
+  })
+}
+
+test "whatever fails, an acknowledged move is kept and a night falls once" with scenarios {
+  with_server(() => {
+    teams = [sign_up("ann"), sign_up("bo")]
+    season = start_season(teams)
+    bookings = simulate(() => tasks.map_index(2, i => {
+      booking = interview(teams[i], season, 0)
+      _ = ready(teams[i], season, 1)
+      booking
+    }))
+
+    // A team that got no reply tries again.
+    for team in teams { _ = ready(team, season, 1) }
+    for i, team in teams {
+      desk = team.get("{season}/desk")
+      expect desk.int_at("day") == 2
+      if bookings[i].end is :status(200) {
+        expect desk.int_at("hours_left") == 39 and desk.contains("remark")
+      }
+    }
+  })
+}
+
+test "a rival can't tell whom a team has made an offer" with scenarios {
+  two_worlds.run(with_server, worlds => {
+    (ann, bo) = (sign_up("ann"), sign_up("bo"))
+    season = start_season([ann, bo])
+    for team in [ann, bo] {
+      expect interview(team, season, 0).status() == 200 and ready(team, season, 1).status() == 200
+    }
+
+    _ = worlds.secretly(owner: ann, outsiders: [bo, anonymous()], () => offer(ann, season, 0, 9))
+    _ = host_season(bo)
+    expect offer(bo, season, 0, 9).status() == 200
+    expect bo.delete("{season}/offers/0").status() == 200
+  })
+}
+
 // The next two tests find each route by themselves, starting from this set-up.
 fn set_up_customer(name: Str) -> Customer {
   (owner, spare) = (sign_up(name), log_in(name))
@@ -168,6 +270,10 @@ fn set_up_customer(name: Str) -> Customer {
   _ = host_season(owner, settings)
   season = start_season([owner], settings)
   expect interview(owner, season, 0).status() == 200
+  expect ready(owner, season, 1).status() == 200
+  expect offer(owner, season, 0, 9).status() == 200
+  expect owner.delete("{season}/offers/0").status() == 200
+  expect interview(owner, season, 1).status() == 200
   Customer { people: [owner], leavers: [(spare, spare.new_request("POST", "/logout", ""))] }
 }
 

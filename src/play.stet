@@ -8,7 +8,7 @@ import ./game { Move }
 import ./interviews { Hours }
 import ./refusal
 import ./season { Season }
-import ./state { database }
+import ./state { database, run_nights }
 import ./views { CandidatesView }
 
 pub fn add_routes(edit router: http.Router<Text>) {
@@ -18,6 +18,8 @@ pub fn add_routes(edit router: http.Router<Text>) {
   router.write("DELETE /seasons/:id/interviews/:candidate", cancel_interview)
   router.write("POST /seasons/:id/offers", make_offer)
   router.write("DELETE /seasons/:id/offers/:candidate", take_back_offer)
+  router.write("POST /seasons/:id/ready", declare_ready)
+  router.background(() => run_nights())
 }
 
 fn list_candidates(caller: SignedIn<Text>, request: Request, id: Str) -> CandidatesView {
@@ -71,4 +73,14 @@ fn make_offer(caller: SignedIn<Text>, request: Request, id: Str, new: NewOffer) 
 
 fn take_back_offer(caller: SignedIn<Text>, request: Request, id: Str, candidate: Size) -> Response {
   make_move(caller, request, id, :take_back_offer(candidate))
+}
+
+data Ready is Json { day: Day }
+
+fn declare_ready(caller: SignedIn<Text>, request: Request, id: Str, ready: Ready) -> Response {
+  database.write(request, caller, (state, tx) => {
+    season =
+      state.change_season(tx, id, season => season.declare_ready(tx.user_id, ready.day, tx.now))
+    http.json_of(200, views.of_season(id, season, caller.id))
+  })
 }

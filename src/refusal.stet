@@ -21,6 +21,7 @@ pub table Refusal    | status: u16 | message: error.Sentence {
   already_started    | 409         | "The season has already started."
   not_started        | 409         | "The season hasn't started."
   not_playing        | 403         | "You have no team in this season."
+  wrong_day          | 409         | "That isn't today."
 }
 
 // Runs part of the game for a route, whose failures have to be Errors.

@@ -1,7 +1,8 @@
-// A season as its people meet it: who hosts it, who plays, and how it's set up.
+// A season as its people meet it: who hosts it, who plays, and when its nights fall.
 import server/store
-import ./cast { Openings, Seat, max_teams }
+import ./cast { Day, Openings, Seat, max_teams }
 import ./game { Game, Move }
+import ./market { Offer }
 import ./refusal { Refusal }
 
 pub type Title = Text where 1 <= it.char_count() <= 80
@@ -11,13 +12,14 @@ pub data Settings { title: Title, openings: Openings, day_minutes: DayMinutes }
 pub data Recruiter { id: Text, name: Text }
 
 // A team whose recruiter has left keeps its hires, and its offers run their course.
-pub data Team { recruiter: Recruiter? }
+pub data Team { recruiter: Recruiter?, is_ready: Bool = false }
 
 pub type Season {
   pub readonly settings: Settings,
   pub readonly host: Text?,
   pub readonly teams: List<Team> = [],
-  pub readonly game: Game? = none,  // none until the season starts
+  pub readonly game: Game? = none,              // none until the season starts
+  pub readonly night_falls_at: Moment? = none,  // none unless it's being played
 } where teams.size <= max_teams
   claim if @game is some(game) { game.schedules.size == @teams.size }
 
@@ -56,10 +58,15 @@ pub fn Season.is_joined_by(self, member: Str, earlier: Season) -> Bool {
   newest.id == member and self == joined
 }
 
-pub fn Season.leave(edit self, member: Str) {
+pub fn Season.leave(edit self, member: Str, now: Moment) {
   if @is_host(member) { @host = none }
   seat = @seat_of(member) else return
-  if @game is none { _ = @teams.remove(seat) } else { @teams[seat].recruiter = none }
+  if @game is none {
+    _ = @teams.remove(seat)
+  } else {
+    @teams[seat].recruiter = none
+    @end_day_if_ready(now)
+  }
 }
 
 // A season that hasn't started needs its host. After that, it lasts while anyone is left.
@@ -67,11 +74,12 @@ pub fn Season.is_abandoned(self) -> Bool {
   if @game is none { @host is none } else { @members().is_empty() }
 }
 
-pub fn Season.start(edit self, member: Str, seed: u64) {
+pub fn Season.start(edit self, member: Str, seed: u64, now: Moment) {
   if not @is_host(member) { fail Refusal.not_host }
   if @game is not none { fail Refusal.already_started }
   if @teams.is_empty() { fail Refusal.no_teams }
   @game = Game(seed, @teams.size, @settings.openings)
+  @night_falls_at = now + @day_length()
 }
 
 pub fn Season.started_game(self) -> read Game { @game else fail Refusal.not_started }
@@ -84,4 +92,39 @@ pub fn Season.play(edit self, member: Str, move: Move) {
   seat = @player_seat(member)
   edit game = @game else fail Refusal.not_started
   game.play(seat, move)
+}
+
+// The team names the day, so that a late or repeated request can't give away the next one.
+pub fn Season.declare_ready(edit self, member: Str, day: Day, now: Moment) {
+  seat = @player_seat(member)
+  if day != @started_game().market.today() { fail Refusal.wrong_day }
+  @teams[seat].is_ready = true
+  @end_day_if_ready(now)
+}
+
+fn Season.end_day_if_ready(edit self, now: Moment) {
+  is_everyone_ready = @teams.all(team => team.is_ready or team.recruiter is none)
+  if @night_falls_at is not none and is_everyone_ready { @end_day(now) }
+}
+
+pub fn Season.is_night_due(self, now: Moment) -> Bool {
+  @night_falls_at is some(time) and time <= now
+}
+
+// The next day is counted from now, so that an outage doesn't use up days that nobody could play.
+pub fn Season.end_day(edit self, now: Moment) {
+  require @night_falls_at is not none
+
+  dusk = now + @day_length()
+  edit game = @game else panic("only a started season has a night to come")
+  game.pass_night() catch _ { panic("a finished season has no night to come") }
+  @night_falls_at = if game.market.is_over() { none } else { dusk }
+  for edit team in @teams { team.is_ready = false }
+}
+
+fn Season.day_length(self) -> Duration { 1m * @settings.day_minutes }
+
+pub fn Season.accepted_offers(self) -> List<Offer> {
+  game = @game else return []
+  game.market.offers.filter(offer => offer.is_accepted())
 }

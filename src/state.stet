@@ -1,15 +1,17 @@
 // The stored data, who may reach it, and the rules that every change follows.
 import error
+import server/jobs
 import server/saved_state { Tx }
 import server/store
 import ./refusal { Refusal }
 import ./season { Recruiter, Season, Settings }
 
-data SeasonIndexes { member: store.Index<Text> }
+data SeasonIndexes { member: store.Index<Text>, night: store.Due }
 
 SeasonIndexes is store.Indexes<Text, Season> {
   fn add_keys(edit self, _id: Text, season: Season) {
     for member in season.members() { @member.add(member) }
+    @night.add(season.night_falls_at)
   }
 }
 
@@ -61,8 +63,19 @@ pub fn State.change_season(
 
 pub fn State.leave_season(edit self, tx: Tx, id: Str) {
   var season = @season(tx.user_id, id)
-  season.leave(tx.user_id)
+  season.leave(tx.user_id, tx.now)
   if season.is_abandoned() { @seasons.remove(id) } else { @seasons.put(id, season) }
+}
+
+// Ends each season's day when its time is up, for as long as the server runs.
+pub fn run_nights() {
+  jobs.when_due(database, state => state.seasons.times(it => it.night), State.end_day)
+}
+
+fn State.end_day(edit self, edit tx: Tx, id: Str) {
+  if not @seasons.update(id, season => season.end_day(tx.now)) {
+    panic("a season that's due is there")
+  }
 }
 
 // The library calls this as the member who deleted their account.
@@ -79,13 +92,24 @@ pub State is saved_state.Stored {
     State { seasons } = after  // A new table won't compile until it's listed here.
 
     by_members = seasons.all_changes(before.seasons, (_, was, now) => match (was, now) {
-      (some(earlier), some(later)) =>
-        earlier.has_member(tx.user_id) or later.is_joined_by(tx.user_id, earlier)
+      (some(earlier), some(later)) => earlier.has_member(tx.user_id)
+        or later.is_joined_by(tx.user_id, earlier)
+        or (tx.user_id == ""
+          and earlier.is_night_due(tx.now)
+          and later.members() == earlier.members())
       (some(only), none) | (none, some(only)) => only.has_member(tx.user_id)
       (none, none) => true
     })
 
-    tx.guard_rule("only its members change a season", by_members)
+    tx.guard_rule("only its members and its clock change a season", by_members)
+
+    hires_stand = seasons.all_changes(before.seasons, (_, was, now) => {
+      (some(earlier), some(later)) = (was, now) else return true
+      kept = later.accepted_offers()
+      earlier.accepted_offers().all(offer => kept.has(offer))
+    })
+
+    tx.guard_rule("a hire is never undone", hires_stand)
 
     tx.guard_rule(
       "a member is in at most 100 seasons",

@@ -3,14 +3,19 @@
 
 const settings = Settings { title: "Spring", openings: 1, day_minutes: 60 }
 
+fn passes_rules(before: State, after: State, user_id: Str, now: Moment = Moment.epoch()) -> Bool {
+  var tx = saved_state.fake_tx(user_id, now)
+  saved_state.run_rules(before, after, edit tx)
+  tx.broken_rule is none
+}
+
 // Returns whether the rules let `user_id` make this edit, when Ann hosts the season "0".
 fn is_allowed<E>(user_id: Str, make_edit: fn(edit State) fails E) -> Bool {
   var before = State {}
   add_season(edit before, "ann", 0)
-  var after = copy before, tx = saved_state.fake_tx(user_id, Moment.epoch())
+  var after = copy before
   make_edit(edit after)
-  saved_state.run_rules(before, after, edit tx)
-  tx.broken_rule is none
+  passes_rules(before, after, user_id)
 }
 
 fn add_season(edit state: State, host: Str, number: Int) {
@@ -43,4 +48,37 @@ test "a removed member's seasons are deleted, and nobody else's are" {
   for number, host in ["ann", "bo"] { add_season(edit state, host, number) }
   state.remove_member(edit tx, "ann")
   expect state.seasons.all().keys() == ["1"]
+}
+
+// Ann plays the season "0" alone, and it has got as far as the start of this day. She has hired
+// someone on the second night.
+fn on_day(day: Int) -> State {
+  now = Moment.epoch()
+  var season = Season(settings, "ann")
+  season.join(Recruiter { id: "ann", name: "ann" })
+  season.start("ann", 1, now)
+  willing = season.started_game().market.cast.candidates.find_where(person => person.appeal[0] > 0)
+    else panic("someone is interested")
+
+  for today in 1..day {
+    if today == 1 { season.play("ann", :interview(willing, 0, 1)) }
+    if today == 2 { season.play("ann", :offer(willing, 2)) }
+    season.end_day(now)
+  }
+
+  var state = State {}
+  state.seasons.put("0", season)
+  state
+}
+
+test "the clock changes a season only when its night is due" {
+  expect passes_rules(on_day(1), on_day(2), "", Moment.epoch() + 60m)
+  expect not passes_rules(on_day(1), on_day(2), "", Moment.epoch() + 59m)
+  expect not passes_rules(on_day(1), on_day(2), "bo", Moment.epoch() + 60m)
+  expect not passes_rules(on_day(1), State {}, "", Moment.epoch() + 60m)
+}
+
+test "a hire is never undone" {
+  expect passes_rules(on_day(2), on_day(3), "ann")
+  expect not passes_rules(on_day(3), on_day(2), "ann")
 }

@@ -8,7 +8,7 @@ import ./season { Season }
 pub type Phase = lobby | playing | over
 
 pub data CompanyView { name: Text, business: Text, perks: List<Perk>, hires: List<Text> }
-pub data TeamView { team: Int, recruiter: Text?, company: CompanyView? }
+pub data TeamView { team: Int, recruiter: Text?, is_ready: Bool, company: CompanyView? }
 
 pub data SeasonView is Json {
   id: Text,
@@ -17,6 +17,7 @@ pub data SeasonView is Json {
   day_minutes: Int,
   phase: Phase,
   day: Int?,
+  night_falls_at: Moment?,
   you_host: Bool,
   your_team: Int?,
   teams: List<TeamView>,
@@ -36,11 +37,13 @@ pub fn of_season(id: Str, season: Season, member: Str) -> SeasonView {
     day_minutes: season.settings.day_minutes,
     phase,
     day,
+    night_falls_at: season.night_falls_at,
     you_host: season.is_host(member),
     your_team: season.seat_of(member),
     teams: List.filled_by(season.teams.size, seat => TeamView {
       team: seat,
       recruiter: season.teams[seat].recruiter?.name,
+      is_ready: season.teams[seat].is_ready,
       company: season.game.map(game => of_company(game.market, seat)),
     }),
   }
