@@ -1,0 +1,118 @@
+// Who would rather have had whom, judged by the truth and not by anyone's notes.
+import ./cast { Seat, bar, max_teams }
+import ./market { Market }
+
+pub data Match { company: Seat, candidate: Size }
+
+// The pairs who would both have preferred each other to what they got.
+pub fn missed_matches(market: Market) -> List<Match> {
+  // Every missed match is one that both sides would prefer.
+  claim every pair in result {
+    pair.company < market.cast.companies.size
+      and pair.candidate < market.cast.candidates.size
+      and would_rather_hire(market, pair.company, pair.candidate)
+      and would_rather_join(market, pair.company, pair.candidate)
+  }
+
+  // None is left out.
+  claim every company in 0..market.cast.companies.size {
+    every candidate in 0..market.cast.candidates.size {
+      if would_rather_hire(market, company, candidate)
+          and would_rather_join(market, company, candidate) {
+        result.has(Match { company, candidate })
+      }
+    }
+  }
+
+  // No team is told that it missed someone whom it hired.
+  claim every pair in result {
+    every offer in market.offers {
+      if offer.company == pair.company and offer.candidate == pair.candidate {
+        offer.status is not :accepted
+      }
+    }
+  }
+
+  all_pairs(market.cast.companies.size, market.cast.candidates.size).filter(pair => {
+    is_wanted(market, pair.company, pair.candidate)
+      and is_willing(market, pair.company, pair.candidate)
+  })
+}
+
+fn all_pairs(companies: Size, candidates: Size) -> List<Match> {
+  require companies <= max_teams
+  claim every pair in result { pair.company < companies and pair.candidate < candidates }
+  claim every company in 0..companies {
+    every candidate in 0..candidates { result.has(Match { company, candidate }) }
+  }
+
+  var pairs = List<Match>()
+  for company in 0..companies {
+    for candidate in 0..candidates { pairs.push(Match { company, candidate }) }
+  }
+
+  pairs
+}
+
+// She's above the company's bar, and it has an empty opening or has hired someone worse.
+spec fn would_rather_hire(market: Market, company: Seat, candidate: Size) -> Bool {
+  employer = market.cast.companies[company]
+  people = market.cast.candidates
+  her_fit = employer.fit(people[candidate].skills)
+  filled = market.offers.count(offer => offer.company == company and offer.status is :accepted)
+  has_hired_worse = any offer in market.offers {
+    offer.company == company
+      and offer.status is :accepted
+      and employer.fit(people[offer.candidate].skills) < her_fit
+  }
+
+  her_fit > bar and (filled < employer.openings or has_hired_worse)
+}
+
+// She likes the company more than her old job, and more than any that she accepted.
+spec fn would_rather_join(market: Market, company: Seat, candidate: Size) -> Bool {
+  appeal = market.cast.candidates[candidate].appeal
+  appeal[company] > 0 and every offer in market.offers {
+    if offer.candidate == candidate and offer.status is :accepted {
+      appeal[offer.company] < appeal[company]
+    }
+  }
+}
+
+pub fn true_fit(market: Market, company: Seat, candidate: Size) -> Int {
+  market.cast.companies[company].fit(market.cast.candidates[candidate].skills)
+}
+
+fn is_wanted(market: Market, company: Seat, candidate: Size) -> Bool {
+  claim result == would_rather_hire(market, company, candidate)
+
+  fit = true_fit(market, company, candidate)
+  hires = market.hires(company)
+  has_room = hires.size < market.cast.companies[company].openings
+  fit > bar and (has_room or hires.any(hire => true_fit(market, company, hire.candidate) < fit))
+}
+
+pub fn is_willing(market: Market, company: Seat, candidate: Size) -> Bool {
+  claim result == would_rather_join(market, company, candidate)
+
+  appeal = market.cast.candidates[candidate].appeal
+  settled_for = if market.whereabouts(candidate) is :hired(seat) { max(appeal[seat], 0) } else { 0 }
+  appeal[company] > settled_for
+}
+
+// The candidates whom a company would rather have hired, willing or not, with the best first.
+pub fn missed_by(market: Market, company: Seat) -> List<Size> {
+  var missed = List<Size>()
+  for candidate in 0..market.cast.candidates.size {
+    is_hired_here = market.whereabouts(candidate) == :hired(company)
+    if not is_hired_here and is_wanted(market, company, candidate) { missed.push(candidate) }
+  }
+
+  missed.sorted_by(candidate => -true_fit(market, company, candidate))
+}
+
+// Each hire earns the points by which her fit is above the bar, and loses those by which it's
+// below.
+pub fn score(market: Market, company: Seat) -> Int {
+  market.hires(company).sum(hire => true_fit(market, company, hire.candidate) - bar)
+}
