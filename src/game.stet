@@ -1,7 +1,7 @@
 // A game in play: one market, and each company's interviews.
 import random
 import server/store
-import ./cast { Day, Openings, Panelist, Seat, max_teams }
+import ./cast { Cast, Day, Openings, Panelist, Seat, max_teams }
 import ./interviews { Hours, Schedule }
 import ./invent { TeamCount }
 import ./market { Market }
@@ -16,7 +16,10 @@ pub Game is Equal
 
 pub fn Game.new(seed: u64, teams: TeamCount, openings: Openings) -> Game {
   var rng = random.new(seed)
-  cast = invent.cast(edit rng, teams, openings)
+  Game.with_cast(seed, invent.cast(edit rng, teams, openings))
+}
+
+pub fn Game.with_cast(seed: u64, take cast: Cast) -> Game {
   schedules = cast.companies.map(company => Schedule(company.openings))
   Game { seed, market: Market(cast), schedules }
 }

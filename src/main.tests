@@ -205,7 +205,9 @@ test "night falls by the clock, an outage costs one day at most, and the season 
 
     for _ in 3..21 { wait(10m) }
     expect ann.get(season).int_at("day") == 21
+    expect ann.get("{season}/review").text_at("error") == "not_over"
     wait(10m)
+    expect ann.get("{season}/review").text_at("teams.0.missed.0.why") == "never_interviewed"
     expect ann.get(season).text_at("phase") == "over"
     expect interview(ann, season, 0).text_at("error") == "season_over"
     expect ready(ann, season, 21).text_at("error") == "season_over"
@@ -268,6 +270,9 @@ fn set_up_customer(name: Str) -> Customer {
   (owner, spare) = (sign_up(name), log_in(name))
   settings = json.object().put("title", name).put("openings", 1).finish()
   _ = host_season(owner, settings)
+  finished = start_season([owner], settings)
+  for today in 1..=21 { expect ready(owner, finished, today).status() == 200 }
+
   season = start_season([owner], settings)
   expect interview(owner, season, 0).status() == 200
   expect ready(owner, season, 1).status() == 200

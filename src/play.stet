@@ -7,6 +7,7 @@ import ./desk { Desk }
 import ./game { Move }
 import ./interviews { Hours }
 import ./refusal
+import ./review { Review }
 import ./season { Season }
 import ./state { database, run_nights }
 import ./views { CandidatesView }
@@ -19,6 +20,7 @@ pub fn add_routes(edit router: http.Router<Text>) {
   router.write("POST /seasons/:id/offers", make_offer)
   router.write("DELETE /seasons/:id/offers/:candidate", take_back_offer)
   router.write("POST /seasons/:id/ready", declare_ready)
+  router.read("GET /seasons/:id/review", show_review)
   router.background(() => run_nights())
 }
 
@@ -82,5 +84,12 @@ fn declare_ready(caller: SignedIn<Text>, request: Request, id: Str, ready: Ready
     season =
       state.change_season(tx, id, season => season.declare_ready(tx.user_id, ready.day, tx.now))
     http.json_of(200, views.of_season(id, season, caller.id))
+  })
+}
+
+fn show_review(caller: SignedIn<Text>, request: Request, id: Str) -> Review {
+  database.read(request, state => {
+    season = state.season(caller.id, id)
+    refusal.as_error(() => review.of_game(season.started_game()))
   })
 }

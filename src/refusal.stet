@@ -22,6 +22,7 @@ pub table Refusal    | status: u16 | message: error.Sentence {
   not_started        | 409         | "The season hasn't started."
   not_playing        | 403         | "You have no team in this season."
   wrong_day          | 409         | "That isn't today."
+  not_over           | 409         | "The review opens when the season is over."
 }
 
 // Runs part of the game for a route, whose failures have to be Errors.

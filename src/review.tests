@@ -1,0 +1,67 @@
+import ./samples { candidate, with_candidates }
+
+fn finish(edit game: Game) -> Review {
+  while not game.market.is_over() { game.pass_night() }
+  of_game(game)
+}
+
+fn team(review: Review, seat: Seat) -> TeamReview {
+  review.teams.first_where(each => each.team == seat) else panic("every team is reviewed")
+}
+
+test "there's no review until the last night has passed" {
+  var game = Game(1, teams: 2, openings: 1)
+  for _ in 0..20 { game.pass_night() }
+  expect of_game(game) fails :not_over
+  expect finish(edit game).teams.size == 2
+}
+
+test "a soft interviewer talks up a bad hire, and a harsh one talks down a good candidate" (
+  seed: u64,
+) {
+  people = [candidate([30, 20, 10], fit: 40), candidate([30, 20, 10], fit: 75)]
+  var game = Game.with_cast(seed, with_candidates(people))
+  (fair, harsh, soft) = (0, 1, 2)
+  game.play(0, :interview(0, soft, 2))
+  game.play(0, :interview(1, harsh, 2))
+  game.play(1, :interview(1, fair, 2))
+  game.play(2, :interview(0, soft, 2))  // It's just as wrong, but this team doesn't act on it.
+  game.pass_night()
+  game.play(0, :offer(0, 5))
+  game.play(1, :offer(1, 5))
+  review = finish(edit game)
+
+  expect review.teams.map(each => (each.team, each.score)) == [(1, 25), (2, 0), (0, -10)]
+  effects =
+    team(review, 0).interviewers.map(each => each.misled.map(note => (note.true_fit, note.effect)))
+  expect effects == [[], [(75, :talked_down)], [(40, :talked_up)], []]
+  for seat in [1, 2] {
+    expect team(review, seat).interviewers.all(each => each.misled.is_empty())
+  }
+
+  expect team(review, 0).missed.map(each => (each.why, each.would_have_come)) == [(:no_offer, true)]
+  expect team(review, 2).missed.map(each => (each.why, each.would_have_come))
+    == [(:never_interviewed, false)]
+  expect review.missed_matches.map(each => (each.team, each.candidate, each.true_fit))
+    == [(0, 1, 75)]
+}
+
+test "the review says why each offer was declined" {
+  people = [candidate([0, 10, 20]), candidate([10, 20, 0]), candidate([10, 0, 20], settles_on: 9)]
+  var game = Game.with_cast(1, with_candidates(people, openings: 3))
+  for number in 0..3 { game.play(0, :interview(number, number, 1)) }
+  game.play(1, :interview(1, 0, 1))
+  game.pass_night()
+  for number in 0..3 { game.play(0, :offer(number, 2)) }
+  game.play(1, :offer(1, 2))
+
+  reasons = team(finish(edit game), 0).missed.map(each => each.why)
+  expect reasons == [:not_interested, :preferred_another_offer, :offer_ran_out]
+}
+
+test "a note has to be 10 points off to mislead" {
+  wrong = Outcome { got_offer: true, was_poor_choice: true, was_passed_over: true }
+  expect [-10, -9, 9, 10].map(error => effect(error, wrong))
+    == [some(:talked_down), none, none, some(:talked_up)]
+  expect effect(30, Outcome { ..wrong, was_poor_choice: false }) is none
+}
