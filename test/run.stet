@@ -1,4 +1,4 @@
-// Runs the built server, on real sockets and files.
+// Plays the largest season that there can be against the built server, and kills it halfway.
 import exec
 import json { Json }
 import settings
@@ -8,6 +8,25 @@ import web
 data Login is Json { name: Text, password: Text }
 data Joined is Json { token: Text }
 data Hosted is Json { id: Text }
+data Candidate { candidate: Int, status: Text }
+data Candidates is Json { candidates: List<Candidate> }
+data Interview { candidate: Int }
+data Offer { candidate: Int, status: Text }
+
+data Desk is Json {
+  hours_left: Int,
+  free_openings: Int,
+  interviews: List<Interview>,
+  offers: List<Offer>,
+}
+
+data Appraisal { candidate: Int }
+data Team { hired: List<Appraisal> }
+data Match { team: Int }
+data Review is Json { teams: List<Team>, missed_matches: List<Match> }
+
+const team_count = 8
+const openings = 5
 
 // Starts the server, and waits until it says that it's ready.
 fn start() -> exec.Child {
@@ -18,13 +37,59 @@ fn start() -> exec.Child {
   server
 }
 
+// Spends the team's hours one at a time, and keeps every opening under offer for a day at a time.
+fn play_day(team: web.Client, id: Str, seat: Int, day: Int) {
+  looking = team.get_json<Candidates>("/seasons/{id}/candidates").candidates
+    .filter(each => each.status == "looking")
+    .map(each => each.candidate)
+
+  desk = team.get_json<Desk>("/seasons/{id}/desk")
+  met = looking.filter(candidate => desk.interviews.any(each => each.candidate == candidate))
+  for candidate in met.last_items(desk.free_openings) {
+    body = json.object().put("candidate", candidate).put("deadline", day).finish()
+    _ = team.post_json<Desk>("/seasons/{id}/offers", body)
+  }
+
+  for interviewer in 0..min(4, min(desk.hours_left, looking.size)) {
+    candidate = looking[(4 * (day + seat) + interviewer) % looking.size]
+    body = json.object().put("candidate", candidate).put("interviewer", interviewer).finish()
+    _ = team.post_json<Desk>("/seasons/{id}/interviews", body)
+  }
+
+  _ = team.post_json<Hosted>("/seasons/{id}/ready", json.object().put("day", day).finish())
+}
+
 fn main() {
   url = settings.url("URL") else panic("URL isn't set")
-  var api = web.Client { site: web.site(url) }, server = start()
-  login = Login { name: "ann", password: "a long password" }
-  token = api.post_json<Joined>("/join", json.encode(login)).token
-  api.auth = web.bearer_from_secret(copy token, url)
-  _ = api.post_json<Hosted>("/seasons", `{"title":"Spring"}`)
+  var server = start()
+  teams = List.filled_by(team_count, seat => {
+    var api = web.Client { site: web.site(url) }
+    login = Login { name: "recruiter{seat}", password: "a long password" }
+    token = api.post_json<Joined>("/join", json.encode(login)).token
+    api.auth = web.bearer_from_secret(copy token, url)
+    api
+  })
+
+  new = json.object().put("title", "é".repeat(80)).put("openings", openings).finish()
+  id = teams[0].post_json<Hosted>("/seasons", new).id
+  for team in teams { _ = team.post_json<Hosted>("/seasons/{id}/teams", `{}`) }
+  _ = teams[0].post_json<Hosted>("/seasons/{id}/start", `{}`)
+
+  for day in 1..=21 {
+    for seat, team in teams { play_day(team, id, seat, day) }
+    if day == 10 {
+      before = teams[0].get_json<Desk>("/seasons/{id}/desk")
+      _ = exec.stop(server, :kill, 0s)
+      server = start()
+      if teams[0].get_json<Desk>("/seasons/{id}/desk") != before { panic("the kill lost a move") }
+    }
+  }
+
+  review = teams[0].get_json<Review>("/seasons/{id}/review")
+  hired = review.teams.flat_map(team => team.hired.map(each => each.candidate))
+  if hired.is_empty() or review.missed_matches.is_empty() { panic("the review is empty") }
+  if Set.of(hired).size != hired.size { panic("someone was hired twice") }
+  if review.teams.any(team => team.hired.size > openings) { panic("a company hired too many") }
 
   // On Windows, :term is a kill.
   stopped = exec.stop(server, :term, 10s)
