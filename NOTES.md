@@ -19,3 +19,21 @@ SPEC.md is a brief, so these were decided without the owner.
 6. No team spends more interview hours than it has.
 7. Until the season is over, nobody is shown the truth about a candidate or an interviewer, or a
    rival's interviews and open offers. People outside a season see nothing of it.
+
+## Other rules
+- The host sees no more than a team does, and nobody can choose or see a season's seed.
+- Whoever has a season's id may join it before it starts. The host can't remove a team.
+- If the host leaves before the start, the season is called off. After the start it lasts until its
+  last member leaves. A team whose recruiter left keeps its hires and offers, and counts as ready.
+- A team that is ready can still move until night falls, but can't take its readiness back.
+- A move counts for whichever day it is when the server saves it.
+- Each day is timed from the night before, so an outage ends at most one day.
+- A team interviews a candidate at most once a day, and has at most one live offer to her. It may
+  make another once she has declined.
+- Of two offers that a candidate likes equally, she keeps the earlier.
+- In the review, a team *missed* anyone above its bar whom it would rather have than an empty opening
+  or one of its hires, whether or not she'd have come. A tie on either side isn't a missed match.
+- A note *misled* its team if its fit was 10 or more too high and an offer followed, to someone at or
+  below the bar or worse than a candidate it missed. So did one that was 10 or more too low, on
+  someone it missed and made no offer.
+- Teams with the same score are listed in the order they joined.
