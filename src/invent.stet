@@ -1,5 +1,4 @@
 // Invents a season's cast from a random generator.
-import arrays
 import random { Rng }
 import ./cast {
   Appeal, Candidate, Cast, Company, Harshness, Interviewer, Openings, Perk, Score, Skill, Stars,
@@ -96,17 +95,19 @@ fn company(edit rng: Rng, business: (Text, Text), names: [Str], openings: Openin
   rng.shuffle(edit shares)
   rng.shuffle(edit tempers)
   rng.shuffle(edit blind_spots)
+  panel = List.filled_by(panel_size, at => Interviewer {
+    name: names[at],
+    harshness: tempers[at] + rng.between(-3, 3),
+    blind_spot: blind_spots[at],
+  })
+
   Company {
     name: business.0,
     business: business.1,
     openings,
     needs: by_skill(skill => shares[Int(skill)]),
     perks: rng.sample(Perk.all, 2),
-    panel: arrays.map([0, 1, 2, 3], at => Interviewer {
-      name: names[at],
-      harshness: tempers[at] + rng.between(-3, 3),
-      blind_spot: blind_spots[at],
-    }),
+    panel: [panel[0], panel[1], panel[2], panel[3]],
   }
 }
 

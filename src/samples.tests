@@ -1,5 +1,4 @@
 // Small casts and markets, for tests.
-import arrays
 import random
 import ./cast {
   Appeal, BySkill, Candidate, Cast, Company, Day, Interviewer, Openings, Score, by_skill,
@@ -31,6 +30,9 @@ pub fn candidate(
   settles_on: Day = 1,
   leaves_on: Day = 21,
 ) -> Candidate {
+  var by_seat: [Appeal; 8] = [0; 8]
+  for seat, amount in appeal { by_seat[seat] = amount }
+
   Candidate {
     name: "Ada Eze",
     background: "5 years at a ferry line",
@@ -38,7 +40,7 @@ pub fn candidate(
     skills: by_skill(_ => fit),
     polish: fit,
     cares_about: :stability,
-    appeal: arrays.map([0, 1, 2, 3, 4, 5, 6, 7], seat => appeal.get(seat) else 0),
+    appeal: by_seat,
     arrives_on: 1,
     settles_on,
     leaves_on,
