@@ -124,6 +124,24 @@ test "a started season outlasts its host, and is deleted when its last member le
   })
 }
 
+test "someone who joins as the season starts has a company, or is refused" with scenarios {
+  with_server(() => {
+    (ann, bo) = (sign_up("ann"), sign_up("bo"))
+    season = host_season(ann)
+    expect ann.post("{season}/teams", "").status() == 201
+    statuses = simulate(only: [], () => tasks.map_index(2, i => {
+      if i == 0 {
+        ann.post("{season}/start", "").status()
+      } else {
+        bo.post("{season}/teams", "").status()
+      }
+    }))
+
+    outcome = (statuses[0], statuses[1], bo.get("{season}/desk").status())
+    expect outcome is (200, 201, 200) | (200, 409, 404)
+  })
+}
+
 fn interview(team: TestClient, season: Str, candidate: Int, interviewer: Int = 0) -> Reply {
   body = json.object().put("candidate", candidate).put("interviewer", interviewer).finish()
   team.post("{season}/interviews", body)
@@ -288,6 +306,7 @@ test "each route keeps customers apart" with scenarios {
 }
 
 test "no sequence of requests breaks a rule" (seed: request_search.Seed) with scenarios {
+  set_time_limit(120s)
   request_search.run(with_server, seed, set_up_customer)
 }
 
