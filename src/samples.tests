@@ -47,9 +47,14 @@ pub fn candidate(
   }
 }
 
-// Three companies, with as many openings each.
+const company_names: List<Text> = ["Anvil", "Bobbin", "Cog"]
+const candidate_names: List<Text> = ["Ada", "Bea", "Cat", "Dee"]
+
+// Three companies, with as many openings each. Everyone gets a different name, so that a reply that
+// names the wrong one is noticed.
 pub fn with_candidates(take candidates: List<Candidate>, openings: Openings = 1) -> Cast {
-  Cast { companies: List.filled(3, company(openings)), candidates }
+  for at in 0..candidates.size { candidates[at].name = candidate_names[at] }
+  Cast { companies: company_names.map(name => Company { ..company(openings), name }), candidates }
 }
 
 // A whole season, in which companies crowd a few candidates with offers.

@@ -2,6 +2,7 @@ import ./cast { Candidate }
 import ./desk
 import ./game { Game }
 import ./samples
+import ./season { Recruiter, Settings }
 
 test "the candidate list and a desk give away none of the hidden truth" (other: Candidate) {
   known = samples.candidate([10, 20, 30])
@@ -26,4 +27,61 @@ test "the candidate list and a desk give away none of the hidden truth" (other: 
   expect of_candidates(first.market) == of_candidates(second.market)
   expect of_company(first.market, 0) == of_company(second.market, 0)
   expect desk.of_team(first, 0) == desk.of_team(second, 0)
+}
+
+test "the candidate list shows who is looking, hired or gone, and nobody who has yet to arrive" {
+  her = samples.candidate([10, 20])
+  people = [
+    Candidate { ..her, leaves_on: 1 },
+    her,
+    Candidate { ..her, arrives_on: 2, resume_stars: 5 },
+    Candidate { ..her, arrives_on: 3 },
+  ]
+
+  var market = Market(samples.with_candidates(people))
+  for company in [0, 1] { market.make_offer(company, 1, 9) }
+  market.pass_night()
+
+  listed = of_candidates(market).candidates
+  expect listed.map(one => (one.candidate, one.name, one.resume_stars, one.arrived_on, one.status))
+    == [(0, "Ada", 3, 1, :walked_away), (1, "Bea", 3, 1, :hired), (2, "Cat", 5, 2, :looking)]
+  expect listed.map(one => one.hired_by) == [none, some("Bobbin"), none]
+  expect listed[0].background == her.background
+  expect of_company(market, 0).hires == []
+  expect of_company(market, 1) == CompanyView {
+    name: "Bobbin",
+    business: "makes furniture",
+    perks: [:stability],
+    hires: ["Bea"],
+  }
+}
+
+test "a season shows its settings, its clock, and who plays which company" {
+  var season = Season(Settings { title: "Spring", openings: 2, day_minutes: 30 }, "host")
+  for name in ["ann", "bo"] { season.join(Recruiter { id: "id of {name}", name }) }
+  expect of_season("7", season, "host") == SeasonView {
+    id: "7",
+    title: "Spring",
+    openings: 2,
+    day_minutes: 30,
+    phase: :lobby,
+    day: none,
+    night_falls_at: none,
+    you_host: true,
+    your_team: none,
+    teams: [
+      TeamView { team: 0, recruiter: "ann", is_ready: false, company: none },
+      TeamView { team: 1, recruiter: "bo", is_ready: false, company: none },
+    ],
+  }
+
+  now = Moment.epoch()
+  season.start("host", 1, now)
+  season.declare_ready("id of bo", 1, now)
+  shown = of_season("7", season, "id of bo")
+  expect (shown.phase, shown.day, shown.night_falls_at) == (:playing, some(1), some(now + 30m))
+  expect not shown.you_host and shown.your_team == 1
+  expect shown.teams.map(team => team.is_ready) == [false, true]
+  expect shown.teams.filter_map(team => team.company?.name)
+    == season.started_game().market.cast.companies.map(company => company.name)
 }
