@@ -1,4 +1,10 @@
+import ./desk
 import ./samples { candidate, with_candidates }
+
+// The interviewers of a sample company.
+const fair = 0
+const harsh = 1
+const soft = 2
 
 fn finish(edit game: Game) -> Review {
   while not game.market.is_over() { game.pass_night() }
@@ -21,7 +27,6 @@ test "a soft interviewer talks up a bad hire, and a harsh one talks down a good 
 ) {
   people = [candidate([30, 20, 10], fit: 40), candidate([30, 20, 10], fit: 75)]
   var game = Game.with_cast(seed, with_candidates(people))
-  (fair, harsh, soft) = (0, 1, 2)
   game.play(0, :interview(0, soft, 2))
   game.play(0, :interview(1, harsh, 2))
   game.play(1, :interview(1, fair, 2))
@@ -64,4 +69,69 @@ test "a note has to be 10 points off to mislead" {
   expect [-10, -9, 9, 10].map(error => effect(error, wrong))
     == [some(:talked_down), none, none, some(:talked_up)]
   expect effect(30, Outcome { ..wrong, was_poor_choice: false }) is none
+}
+
+// The day and the effect of each note that misled the first team.
+fn misled(review: Review) -> List<(Int, Effect)> {
+  team(review, 0).interviewers.flat_map(each => each.misled.map(note => (note.day, note.effect)))
+}
+
+test "a high note on someone above the bar misleads only if a better candidate was missed" {
+  other_fit = each(60, 61)
+  people = [candidate([30], fit: 60), candidate([30], fit: other_fit)]
+  var game = Game.with_cast(1, with_candidates(people, openings: 2))
+  game.play(0, :interview(0, soft, 2))
+  game.pass_night()
+  game.play(0, :offer(0, 5))
+  expect misled(finish(edit game)) == if other_fit == 61 { [(1, :talked_up)] } else { [] }
+}
+
+test "a high note doesn't mislead if it came after the team's last offer to her" {
+  var game = Game.with_cast(1, with_candidates([candidate([0], fit: 50)]))
+  for day in 1..=4 {
+    game.play(0, :interview(0, soft, 2))
+    if day is 2 | 3 { game.play(0, :offer(0, day)) }
+    game.pass_night()
+  }
+
+  // Day 3's note came back on the night after that day's offer.
+  expect misled(finish(edit game)) == [(1, :talked_up), (2, :talked_up)]
+}
+
+test "a low note doesn't mislead if the team made her an offer, before it or after it" {
+  offering_team = each(0, 1)
+  var game = Game.with_cast(1, with_candidates([candidate([0, 0], fit: 75)]))
+  game.play(1, :interview(0, harsh, 2))
+  for day in 1..=2 {
+    game.play(0, :interview(0, harsh, 2))
+    if day == 2 { game.play(offering_team, :offer(0, day)) }
+    game.pass_night()
+  }
+
+  expect misled(finish(edit game))
+    == if offering_team == 0 { [] } else { [(1, :talked_down), (2, :talked_down)] }
+}
+
+test "the review gives each interviewer's temper, what the notes said, and who hired her" {
+  var game = Game.with_cast(1, with_candidates([candidate([30, 0, 10], fit: 75)]))
+  game.play(0, :interview(0, harsh, 2))
+  game.play(2, :interview(0, harsh, 2))
+  game.pass_night()
+  game.play(0, :interview(0, soft, 2))
+  game.play(2, :offer(0, 2))
+  review = finish(edit game)
+
+  first = team(review, 0)
+  expect first.interviewers.map(one => (one.name, one.harshness, one.blind_spot, one.notes)) == [
+    ("Fay", 0, :craft, 0),
+    ("Hal", 20, :judgment, 1),
+    ("Sol", -20, :communication, 1),
+    ("Fin", 0, :teamwork, 0),
+  ]
+
+  read_at_desk = desk.of_team(game, 0).interviews.filter_map(interview => interview.note?.fit)
+  expect first.missed.map(one => one.who.value.notes_said) == [read_at_desk]
+  expect first.missed[0].hired_by == "Cog"
+  expect review.missed_matches.map(one => (one.company, one.name, one.hired_by))
+    == [("Anvil", "Ada", some("Cog"))]
 }

@@ -3,6 +3,7 @@ import random
 import ./cast {
   Appeal, BySkill, Candidate, Cast, Company, Day, Interviewer, Openings, Score, by_skill,
 }
+import ./game { Game, Move }
 import ./invent
 import ./market { Market }
 
@@ -72,4 +73,23 @@ pub fn played_at_random(seed: Int) -> Market {
   }
 
   market
+}
+
+// A move that may well be refused. It picks among few candidates, so that teams often collide.
+pub fn random_move(edit rng: random.Rng, day: Day) -> Move {
+  who = rng.below(4 + day / 2)
+  match rng.below(10) {
+    0 => :cancel_interview(who)
+    1 => :take_back_offer(who)
+    2..=5 => :offer(who, min(day + rng.below(6), 21))
+    else => :interview(who, rng.below(4), rng.between(1, 2))
+  }
+}
+
+// Each team tries a few moves today.
+pub fn move_at_random(edit game: Game, edit rng: random.Rng) {
+  today = game.market.today()
+  for _ in 0..3 * game.schedules.size {
+    game.play(rng.below(game.schedules.size), random_move(edit rng, today)) catch _ {}
+  }
 }
