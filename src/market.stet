@@ -54,6 +54,13 @@ pub type Market {
     if offer.status is :sent | :held { @nights < offer.deadline }
   }
 
+  // A hire is never undone, and the truth never changes.
+  claim every method {
+    @cast == old @cast and every offer in old @offers {
+      if offer.status is :accepted { @offers.has(offer) }
+    }
+  }
+
 pub Market is store.Row
 pub Market is Equal
 
@@ -84,8 +91,19 @@ pub fn Market.whereabouts(self, candidate: Size) -> Whereabouts {
   }
 }
 
+// She has arrived, her last night is still to come, and she has accepted no offer.
+pub spec fn Market.is_available(self, candidate: Size) -> Bool {
+  @cast.candidates.get(candidate) is some(person)
+    and person.arrives_on <= @nights + 1 <= person.leaves_on
+    and every offer in @offers {
+      if offer.candidate == candidate { offer.status is not :accepted }
+    }
+}
+
 // Refuses anyone who can't be interviewed or made an offer today.
 pub fn Market.require_looking(self, candidate: Size) {
+  claim succeeds == @is_available(candidate)
+
   if candidate >= @cast.candidates.size { fail Refusal.no_such_candidate }
   match @whereabouts(candidate) {
     :looking => {}
@@ -101,7 +119,23 @@ pub fn Market.free_openings(self, company: Seat) -> Int {
   @cast.companies[company].openings - taken
 }
 
+// She's available and has no live offer from this company, which has an opening to spare, and the
+// deadline is today or later.
+pub spec fn Market.is_fair_offer(self, company: Seat, candidate: Size, deadline: Day) -> Bool {
+  tied_up = @offers.count(offer => offer.company == company and offer.status is not :declined(_))
+  @is_available(candidate)
+    and deadline > @nights
+    and @cast.companies.get(company) is some(employer)
+    and tied_up < employer.openings
+    and every offer in @offers {
+      if offer.company == company and offer.candidate == candidate { offer.status is :declined(_) }
+    }
+}
+
 pub fn Market.make_offer(edit self, company: Seat, candidate: Size, deadline: Day) {
+  // Every fair offer is allowed, and no other.
+  claim succeeds == (old self).is_fair_offer(company, candidate, deadline)
+  claim @nights == old @nights
   claim if fails { self == old self }
   claim if succeeds {
     @offers == old @offers + [Offer { company, candidate, made_on: @nights + 1, deadline }]
@@ -122,8 +156,26 @@ pub fn Offer.is_between(self, company: Seat, candidate: Size) -> Bool {
   @company == company and @candidate == candidate
 }
 
+pub spec fn Market.has_unseen_offer(self, company: Seat, candidate: Size) -> Bool {
+  any offer in @offers {
+    offer.company == company and offer.candidate == candidate and offer.status is :sent
+  }
+}
+
 // An offer can be taken back only until the candidate has seen it.
 pub fn Market.take_back_offer(edit self, company: Seat, candidate: Size) {
+  claim succeeds == (old self).has_unseen_offer(company, candidate)
+  claim @nights == old @nights
+  claim if fails { self == old self }
+  claim if succeeds {
+    any at, offer in old @offers {
+      offer.company == company
+        and offer.candidate == candidate
+        and offer.status is :sent
+        and @offers == (old @offers).without(at)
+    }
+  }
+
   claim every offer in old @offers {
     if offer.company != company or offer.status is not :sent { @offers.has(offer) }
   }
@@ -162,6 +214,30 @@ pub fn Market.pass_night(edit self) {
           appeal[other.company] <= appeal[offer.company]
         }
       }
+    }
+  }
+
+  // By morning she has answered every offer, and holds at most one.
+  claim every offer in @offers { offer.status is not :sent }
+  claim every at, kept in @offers {
+    if kept.status is :held {
+      every other_at, other in @offers {
+        if other.candidate == kept.candidate and other_at != at { other.status is :declined(_) }
+      }
+    }
+  }
+
+  // What she holds is the best that she had in hand, and she doesn't walk away with it.
+  claim every kept in @offers {
+    if kept.status is :held {
+      person = @cast.candidates[kept.candidate]
+      @nights < person.leaves_on
+        and person.appeal[kept.company] > 0
+        and every other in old @offers {
+          if other.candidate == kept.candidate and other.status is :sent | :held {
+            person.appeal[other.company] <= person.appeal[kept.company]
+          }
+        }
     }
   }
 
