@@ -2,9 +2,9 @@
 import random
 import server/store
 import ./cast { Cast, Day, Openings, Panelist, Seat, max_teams }
-import ./interviews { Hours, Schedule }
+import ./interviews { Hours, Interview, Schedule }
 import ./invent { TeamCount }
-import ./market { Market }
+import ./market { Market, Offer }
 import ./refusal { Refusal }
 
 // The seed is private, since whoever knew it could work out every secret.
@@ -20,6 +20,11 @@ pub fn Game.new(seed: u64, teams: TeamCount, openings: Openings) -> Game {
 }
 
 pub fn Game.with_cast(seed: u64, take cast: Cast) -> Game {
+  // A team has 10 hours, and 10 more for each opening.
+  claim every seat, company in result.market.cast.companies {
+    result.schedules[seat].budget == 10 + 10 * company.openings
+  }
+
   schedules = cast.companies.map(company => Schedule(company.openings))
   Game { seed, market: Market(cast), schedules }
 }
@@ -30,7 +35,54 @@ pub type Move =
   | offer(candidate: Size, deadline: Day)
   | take_back_offer(candidate: Size)
 
+// Whether the game's rules allow this move today.
+pub spec fn Game.is_fair(self, company: Seat, move: Move) -> Bool {
+  schedule = @schedules.get(company) else return false
+  today = @market.nights + 1
+  today <= 21 and match move {
+    :interview(candidate, interviewer, hours) => @market.is_available(candidate)
+      and schedule.has_time(today, interviewer, hours)
+      and not schedule.is_booked(today, candidate)
+    :cancel_interview(candidate) => schedule.is_booked(today, candidate)
+    :offer(candidate, deadline) => @market.is_fair_offer(company, candidate, deadline)
+      and any each in schedule.interviews { each.candidate == candidate and each.note is not none }
+    :take_back_offer(candidate) => @market.has_unseen_offer(company, candidate)
+  }
+}
+
+// Nothing but this company's own interviews and offers has changed since `earlier`.
+pub spec fn Game.differs_only_for(self, company: Seat, earlier: Game) -> Bool {
+  @seed == earlier.seed
+    and @market.cast == earlier.market.cast
+    and @market.nights == earlier.market.nights
+    and @market.offers.filter(offer => offer.company != company)
+      == earlier.market.offers.filter(offer => offer.company != company)
+    and @schedules.size == earlier.schedules.size
+    and every seat, schedule in @schedules {
+      seat == company or schedule == earlier.schedules[seat]
+    }
+}
+
 pub fn Game.play(edit self, company: Seat, move: Move) {
+  // Every fair move is allowed, and any other is refused and changes nothing.
+  claim succeeds == (old self).is_fair(company, move)
+  claim if fails { self == old self }
+
+  // A team's move leaves its rivals' interviews and offers alone.
+  claim @differs_only_for(company, old self)
+
+  // What's recorded is what the team asked for.
+  claim if succeeds and move is :interview(candidate, interviewer, hours) {
+    booked = Interview { day: @market.nights + 1, candidate, interviewer, hours }
+    @market == old @market
+      and @schedules[company].interviews == (old @schedules)[company].interviews + [booked]
+  }
+
+  claim if succeeds and move is :offer(candidate, deadline) {
+    made = Offer { company, candidate, made_on: @market.nights + 1, deadline }
+    @schedules == old @schedules and @market.offers == (old @market).offers + [made]
+  }
+
   today = @market.today()
   match move {
     :interview(candidate, interviewer, hours) => {
@@ -48,6 +100,9 @@ pub fn Game.play(edit self, company: Seat, move: Move) {
 }
 
 pub fn Game.pass_night(edit self) {
+  claim fails == (old @market.nights == 21)
+  claim if succeeds { @market.nights == old @market.nights + 1 }
+
   tonight = @market.today()
   people = @market.cast.candidates
   for seat, company in @market.cast.companies {

@@ -32,6 +32,7 @@ pub type Budget = Int where 0 <= it <= 60
 pub type Schedule { pub readonly budget: Budget, pub readonly interviews: List<Interview> = [] }
   // No team spends more interview hours than it has.
   claim @interviews.sum(interview => interview.hours) <= @budget
+  claim every method { @budget == old @budget }
 
 pub Schedule is store.Row
 pub Schedule is Equal
@@ -45,7 +46,26 @@ pub fn Schedule.free_hours(self, interviewer: Panelist, day: Day) -> Int {
   hours_per_interviewer_day - booked.sum(each => each.hours)
 }
 
+pub spec fn Schedule.is_booked(self, day: Int, candidate: Size) -> Bool {
+  any each in @interviews { each.day == day and each.candidate == candidate }
+}
+
+// The season's budget covers these hours, and so do the interviewer's two for the day.
+pub spec fn Schedule.has_time(self, day: Int, interviewer: Panelist, hours: Hours) -> Bool {
+  theirs = @interviews.filter(each => each.day == day and each.interviewer == interviewer)
+  @interviews.sum(each => each.hours) + hours <= @budget
+    and theirs.sum(each => each.hours) + hours <= 2
+}
+
 pub fn Schedule.book(edit self, today: Day, candidate: Size, interviewer: Panelist, hours: Hours) {
+  claim succeeds
+    == ((old self).has_time(today, interviewer, hours)
+      and not (old self).is_booked(today, candidate))
+  claim if fails { self == old self }
+  claim if succeeds {
+    @interviews == old @interviews + [Interview { day: today, candidate, interviewer, hours }]
+  }
+
   if @find(today, candidate) is not none { fail Refusal.already_booked }
   if hours > @hours_left() { fail Refusal.out_of_hours }
   if hours > @free_hours(interviewer, today) { fail Refusal.interviewer_busy }
@@ -53,6 +73,16 @@ pub fn Schedule.book(edit self, today: Day, candidate: Size, interviewer: Paneli
 }
 
 pub fn Schedule.cancel(edit self, today: Day, candidate: Size) {
+  claim succeeds == (old self).is_booked(today, candidate)
+  claim if fails { self == old self }
+  claim if succeeds {
+    any at, each in old @interviews {
+      each.day == today
+        and each.candidate == candidate
+        and @interviews == (old @interviews).without(at)
+    }
+  }
+
   at = @find(today, candidate) else fail Refusal.no_interview_today
   _ = @interviews.remove(at)
 }

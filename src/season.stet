@@ -40,6 +40,11 @@ pub fn Season.has_member(self, member: Str) -> Bool { @members().has(member) }
 pub fn Season.is_host(self, member: Str) -> Bool { @host is some(host) and host == member }
 
 pub fn Season.seat_of(self, member: Str) -> Seat? {
+  claim match result {
+    some(seat) => seat < @teams.size and @teams[seat].recruiter?.id == member
+    none => every team in @teams { team.recruiter?.id != member }
+  }
+
   try @teams.find_where(team => team.recruiter is some(recruiter) and recruiter.id == member)
 }
 
@@ -89,6 +94,17 @@ pub fn Season.player_seat(self, member: Str) -> Seat {
 }
 
 pub fn Season.play(edit self, member: Str, move: Move) {
+  // A member may make any fair move, for their own team and no other.
+  claim match (old @game, (old self).seat_of(member)) {
+    (some(before), some(seat)) => succeeds == before.is_fair(seat, move)
+      and @game is some(after)
+      and after.differs_only_for(seat, before)
+    else => fails
+  }
+
+  claim if fails { self == old self }
+  claim @teams == old @teams and @host == old @host and @night_falls_at == old @night_falls_at
+
   seat = @player_seat(member)
   edit game = @game else fail Refusal.not_started
   game.play(seat, move)
