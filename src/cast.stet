@@ -63,6 +63,8 @@ pub data Company {
 
 // How well someone with these skills would do here. This is what a company prefers candidates by.
 pub fn Company.fit(self, skills: BySkill) -> Int {
+  claim result == Skill.all.sum(skill => @needs.of(skill) * skills.of(skill)) / 100
+
   weighted = @needs.craft * skills.craft
     + @needs.judgment * skills.judgment
     + @needs.communication * skills.communication

@@ -55,7 +55,7 @@ fn all_pairs(companies: Size, candidates: Size) -> List<Match> {
 }
 
 // She's above the company's bar, and it has an empty opening or has hired someone worse.
-spec fn would_rather_hire(market: Market, company: Seat, candidate: Size) -> Bool {
+pub spec fn would_rather_hire(market: Market, company: Seat, candidate: Size) -> Bool {
   employer = market.cast.companies[company]
   people = market.cast.candidates
   her_fit = employer.fit(people[candidate].skills)
@@ -70,13 +70,24 @@ spec fn would_rather_hire(market: Market, company: Seat, candidate: Size) -> Boo
 }
 
 // She likes the company more than her old job, and more than any that she accepted.
-spec fn would_rather_join(market: Market, company: Seat, candidate: Size) -> Bool {
+pub spec fn would_rather_join(market: Market, company: Seat, candidate: Size) -> Bool {
   appeal = market.cast.candidates[candidate].appeal
   appeal[company] > 0 and every offer in market.offers {
     if offer.candidate == candidate and offer.status is :accepted {
       appeal[offer.company] < appeal[company]
     }
   }
+}
+
+pub spec fn has_hired(market: Market, company: Int, candidate: Size) -> Bool {
+  any offer in market.offers {
+    offer.company == company and offer.candidate == candidate and offer.status is :accepted
+  }
+}
+
+// The company would rather have had her, whether or not she'd have come.
+pub spec fn has_missed(market: Market, company: Seat, candidate: Size) -> Bool {
+  would_rather_hire(market, company, candidate) and not has_hired(market, company, candidate)
 }
 
 pub fn true_fit(market: Market, company: Seat, candidate: Size) -> Int {
@@ -102,6 +113,14 @@ pub fn is_willing(market: Market, company: Seat, candidate: Size) -> Bool {
 
 // The candidates whom a company would rather have hired, willing or not, with the best first.
 pub fn missed_by(market: Market, company: Seat) -> List<Size> {
+  claim every candidate in result {
+    candidate < market.cast.candidates.size and has_missed(market, company, candidate)
+  }
+
+  claim every candidate in 0..market.cast.candidates.size {
+    if has_missed(market, company, candidate) { result.has(candidate) }
+  }
+
   var missed = List<Size>()
   for candidate in 0..market.cast.candidates.size {
     is_hired_here = market.whereabouts(candidate) == :hired(company)
@@ -113,6 +132,15 @@ pub fn missed_by(market: Market, company: Seat) -> List<Size> {
 
 // Each hire earns the points by which her fit is above the bar, and loses those by which it's
 // below.
+pub spec fn points_earned(market: Market, company: Seat) -> Int {
+  (employer, people) = (market.cast.companies[company], market.cast.candidates)
+  hires = market.offers.filter(offer => offer.company == company and offer.status is :accepted)
+  hires.sum(hire => employer.fit(people[hire.candidate].skills) - 50)
+}
+
 pub fn score(market: Market, company: Seat) -> Int {
+  require company < market.cast.companies.size
+  claim result == points_earned(market, company)
+
   market.hires(company).sum(hire => true_fit(market, company, hire.candidate) - bar)
 }

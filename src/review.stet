@@ -3,7 +3,7 @@ import format
 import json { Json }
 import ./cast { Panelist, Seat, Skill, bar, panel_size }
 import ./game { Game }
-import ./hindsight { Match, true_fit }
+import ./hindsight { Match, has_hired, has_missed, true_fit, would_rather_hire, would_rather_join }
 import ./market { Market, Offer }
 import ./refusal { Refusal }
 
@@ -52,9 +52,90 @@ pub data MissedMatch {
 // The team with the best score comes first.
 pub data Review is Json { teams: List<TeamReview>, missed_matches: List<MissedMatch> }
 
+pub spec fn Review.is_true_of(self, market: Market) -> Bool {
+  are_the_missed_matches(@missed_matches, market)
+    and are_ranked(@teams, market)
+    and every team in @teams { team.is_true_of(market) }
+}
+
+// Both sides would prefer each of these matches, and no such pair is left out.
+spec fn are_the_missed_matches(pairs: [MissedMatch], market: Market) -> Bool {
+  is_complete = every seat in 0..market.cast.companies.size {
+    every her in 0..market.cast.candidates.size {
+      if would_rather_hire(market, seat, her) and would_rather_join(market, seat, her) {
+        any pair in pairs { pair.team == seat and pair.candidate == her }
+      }
+    }
+  }
+
+  is_complete and every pair in pairs { pair.is_true_of(market) }
+}
+
+spec fn MissedMatch.is_true_of(self, market: Market) -> Bool {
+  market.cast.companies.get(@team) is some(company)
+    and market.cast.candidates.get(@candidate) is some(person)
+    and would_rather_hire(market, @team, @candidate)
+    and would_rather_join(market, @team, @candidate)
+    and @company == company.name
+    and @name == person.name
+    and @true_fit == company.fit(person.skills)
+    and names_her_employer(@hired_by, market, @candidate)
+}
+
+spec fn names_her_employer(name: Text?, market: Market, her: Size) -> Bool {
+  match name {
+    some(named) => any seat, company in market.cast.companies {
+      company.name == named and has_hired(market, seat, her)
+    }
+    none => every seat in 0..market.cast.companies.size { not has_hired(market, seat, her) }
+  }
+}
+
+// Each team is listed once. The best score comes first, and in a tie, the team that joined first.
+spec fn are_ranked(teams: [TeamReview], market: Market) -> Bool {
+  has_all = every seat in 0..market.cast.companies.size {
+    any team in teams { team.team == seat }
+  }
+
+  has_all and teams.size == market.cast.companies.size and every at in 1..teams.size {
+    (above, below) = (teams[at - 1], teams[at])
+    above.score > below.score or (above.score == below.score and above.team < below.team)
+  }
+}
+
+// It has the team's real hires and score, and all whom it missed and nobody else.
+spec fn TeamReview.is_true_of(self, market: Market) -> Bool {
+  company = market.cast.companies.get(@team) else return false
+  people = market.cast.candidates
+  hires = market.offers.filter(offer => offer.company == @team and offer.status is :accepted)
+  is_complete = every her in 0..people.size {
+    if has_missed(market, @team, her) {
+      any one in @missed { one.who.value.candidate == her }
+    }
+  }
+
+  @company == company.name
+    and @score == hindsight.points_earned(market, @team)
+    and @hired.map(one => one.candidate) == hires.map(hire => Int(hire.candidate))
+    and is_complete
+    and every one in @missed { one.is_true_of(market, @team) }
+}
+
+spec fn Missed.is_true_of(self, market: Market, seat: Seat) -> Bool {
+  her = @who.value.candidate
+  market.cast.companies.get(seat) is some(company)
+    and market.cast.candidates.get(her) is some(person)
+    and has_missed(market, seat, her)
+    and @who.value.name == person.name
+    and @who.value.true_fit == company.fit(person.skills)
+    and @would_have_come == would_rather_join(market, seat, her)
+    and names_her_employer(@hired_by, market, her)
+}
+
 pub fn of_game(game: Game) -> Review {
   // Nothing is revealed while there's a day left to play.
   claim fails == (game.market.nights < 21)
+  claim if succeeds { result.is_true_of(game.market) }
 
   if not game.market.is_over() { fail Refusal.not_over }
   teams = List.filled_by(game.schedules.size, seat => of_team(game, seat))
@@ -76,11 +157,15 @@ fn of_match(market: Market, pair: Match) -> MissedMatch {
 }
 
 fn hired_by(market: Market, candidate: Size) -> Text? {
+  claim names_her_employer(result, market, candidate)
+
   :hired(seat) = market.whereabouts(candidate) else return none
   market.cast.companies[seat].name
 }
 
 fn of_team(game: Game, seat: Seat) -> TeamReview {
+  claim result.team == seat and result.is_true_of(game.market)
+
   market = game.market
   missed = hindsight.missed_by(market, seat)
   TeamReview {
