@@ -6,3 +6,6 @@ limits src/main.stet
   may read $BACKUP_SENT
   // `including` lets an operator link a subfolder to another disk, which they name in MORE_DATA.
   may edit ($DATA or data) including $MORE_DATA
+  // A new route that reads a season goes through src/replies, and only the review tells the truth.
+  only src/replies may use src/state.State.season, src/state.State.seasons_of, src/review.of_game
+  only src/review may use src/hindsight.stet

@@ -4,6 +4,7 @@ import json { Json }
 import server/http { Created, Request, Response, SignedIn }
 import server/verbs { Verbs }
 import ./cast { Openings }
+import ./replies { Seasons }
 import ./season { DayMinutes, Settings, Title }
 import ./state { database }
 import ./views { SeasonView }
@@ -25,27 +26,22 @@ fn host(caller: SignedIn<Text>, request: Request, new: NewSeason) -> Response {
   settings = Settings { title: new.title, openings: new.openings, day_minutes: new.day_minutes }
   database.write(request, caller, (state, tx) => {
     state.host_season(tx, id, settings)
-    Created(views.of_season(id, state.season(caller.id, id), caller.id)).respond()
+    Created(replies.show_season(state, caller.id, id)).respond()
   })
 }
 
-data Seasons is Json { seasons: List<SeasonView> }
-
 fn list(caller: SignedIn<Text>, request: Request) -> Seasons {
-  database.read(request, state => Seasons {
-    seasons: state.seasons_of(caller.id)
-      .map(((id, season)) => views.of_season(id, season, caller.id)),
-  })
+  database.read(request, state => replies.list_seasons(state, caller.id))
 }
 
 fn show(caller: SignedIn<Text>, request: Request, id: Str) -> SeasonView {
-  database.read(request, state => views.of_season(id, state.season(caller.id, id), caller.id))
+  database.read(request, state => replies.show_season(state, caller.id, id))
 }
 
 fn join(caller: SignedIn<Text>, request: Request, id: Str) -> Response {
   database.write(request, caller, (state, tx) => {
     state.join_season(tx, id)
-    Created(views.of_season(id, state.season(caller.id, id), caller.id)).respond()
+    Created(replies.show_season(state, caller.id, id)).respond()
   })
 }
 

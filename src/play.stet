@@ -6,9 +6,8 @@ import ./cast { Day, Panelist }
 import ./desk { Desk }
 import ./game { Move }
 import ./interviews { Hours }
-import ./refusal
+import ./replies
 import ./review { Review }
-import ./season { Season }
 import ./state { database, run_nights }
 import ./views { CandidatesView }
 
@@ -25,25 +24,16 @@ pub fn add_routes(edit router: http.Router<Text>) {
 }
 
 fn list_candidates(caller: SignedIn<Text>, request: Request, id: Str) -> CandidatesView {
-  database.read(request, state => {
-    season = state.season(caller.id, id)
-    refusal.as_error(() => views.of_candidates(season.started_game().market))
-  })
-}
-
-fn desk_for(season: Season, member: Str) -> Desk {
-  refusal.as_error(() => desk.of_team(season.started_game(), season.player_seat(member)))
+  database.read(request, state => replies.list_candidates(state, caller.id, id))
 }
 
 fn show_desk(caller: SignedIn<Text>, request: Request, id: Str) -> Desk {
-  database.read(request, state => desk_for(state.season(caller.id, id), caller.id))
+  database.read(request, state => replies.show_desk(state, caller.id, id))
 }
 
-// Every move is answered with the team's desk as it then is.
 fn make_move(caller: SignedIn<Text>, request: Request, id: Str, move: Move) -> Response {
   database.write(request, caller, (state, tx) => {
-    season = state.change_season(tx, id, season => season.play(tx.user_id, move))
-    http.json_of(200, desk_for(season, caller.id))
+    http.json_of(200, replies.make_move(edit state, tx, id, move))
   })
 }
 
@@ -88,8 +78,5 @@ fn declare_ready(caller: SignedIn<Text>, request: Request, id: Str, ready: Ready
 }
 
 fn show_review(caller: SignedIn<Text>, request: Request, id: Str) -> Review {
-  database.read(request, state => {
-    season = state.season(caller.id, id)
-    refusal.as_error(() => review.of_game(season.started_game()))
-  })
+  database.read(request, state => replies.show_review(state, caller.id, id))
 }

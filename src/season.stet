@@ -28,8 +28,15 @@ pub Season is Equal
 
 pub fn Season.new(take settings: Settings, host: Str) -> Season { Season { settings, host } }
 
+// A season is open to its host and its recruiters. Everyone else is an outsider.
+pub spec fn Season.is_open_to(self, member: Str) -> Bool {
+  @host == member or any team in @teams { team.recruiter?.id == member }
+}
+
 // The ids of the members who may see this season. The host may also have a team.
 pub fn Season.members(self) -> List<Text> {
+  claim every member: Text { result.has(member) == @is_open_to(member) }
+
   var ids = @teams.filter_map(team => team.recruiter?.id)
   if @host is some(host) { ids.push_unique(host) }
   ids

@@ -10,7 +10,20 @@ data SeasonIndexes { member: store.Index<Text>, night: store.Due }
 
 SeasonIndexes is store.Indexes<Text, Season> {
   fn add_keys(edit self, _id: Text, season: Season) {
-    for member in season.members() { @member.add(member) }
+    claim every id: Text {
+      @member.has(id) == ((old @member).has(id) or season.is_open_to(id))
+    }
+
+    spec var done = 0
+    for member in season.members() {
+      invariant every id: Text {
+        @member.has(id) == ((old @member).has(id) or season.members()[..done].has(id))
+      }
+
+      @member.add(member)
+      spec done += 1
+    }
+
     @night.add(season.night_falls_at)
   }
 }
@@ -23,9 +36,14 @@ pub const database = saved_state.Database<State>.new()
 
 const max_seasons_per_member = 100
 
+// The stored row, which only claims can read this way.
+pub spec fn State.stored(self, id: Str) -> Season? { @seasons.row(id) }
+
 // To anyone but its members, a season is a 404, as if it didn't exist.
 pub fn State.season(self, member: Str, id: Str) -> Season {
   claim if succeeds { result.has_member(member) }
+  claim succeeds == (@stored(id) is some(season) and season.is_open_to(member))
+  claim if succeeds { @stored(id) == result }
 
   season = error.found(@seasons.get(id))
   if not season.has_member(member) { fail error.not_found() }
@@ -33,6 +51,8 @@ pub fn State.season(self, member: Str, id: Str) -> Season {
 }
 
 pub fn State.seasons_of(self, member: Str) -> List<(Text, Season)> {
+  claim every row in result { @stored(row.0) == row.1 and row.1.is_open_to(member) }
+
   @seasons.all_with_key(it => it.member, member).to_list()
 }
 

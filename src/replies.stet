@@ -1,0 +1,55 @@
+// What a member is told, as functions of the stored data. secrecy.stet proves that these keep the
+// game's secrets, so a handler only passes its inputs on, and any new logic goes here.
+import json { Json }
+import server/saved_state { Tx }
+import ./desk { Desk }
+import ./game { Move }
+import ./refusal
+import ./review { Review }
+import ./season { Season }
+import ./state { State }
+import ./views { CandidatesView, SeasonView }
+
+pub data Seasons is Json { seasons: List<SeasonView> }
+
+pub fn list_seasons(state: State, member: Str) -> Seasons {
+  Seasons {
+    seasons: state.seasons_of(member).map(((id, season)) => views.of_season(id, season, member)),
+  }
+}
+
+pub fn show_season(state: State, member: Str, id: Str) -> SeasonView {
+  views.of_season(id, state.season(member, id), member)
+}
+
+pub fn list_candidates(state: State, member: Str, id: Str) -> CandidatesView {
+  season = state.season(member, id)
+  refusal.as_error(() => views.of_candidates(season.started_game().market))
+}
+
+pub fn show_desk(state: State, member: Str, id: Str) -> Desk {
+  desk_for(state.season(member, id), member)
+}
+
+// Every move is answered with the team's desk as it then is.
+pub fn make_move(edit state: State, tx: Tx, id: Str, move: Move) -> Desk {
+  season = state.change_season(tx, id, season => season.play(tx.user_id, move))
+  desk_for(season, tx.user_id)
+}
+
+fn desk_for(season: Season, member: Str) -> Desk {
+  refusal.as_error(() => desk.of_team(season.started_game(), season.player_seat(member)))
+}
+
+pub fn show_review(state: State, member: Str, id: Str) -> Review {
+  // Every member gets the true review once the last night has passed, and nobody gets it sooner.
+  claim if state.stored(id) is some(season) and season.game is some(game) {
+    succeeds == (season.is_open_to(member) and game.market.nights == 21)
+      and if succeeds { result.is_true_of(game.market) }
+  } else {
+    fails
+  }
+
+  season = state.season(member, id)
+  refusal.as_error(() => review.of_game(season.started_game()))
+}
