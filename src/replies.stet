@@ -13,6 +13,13 @@ import ./views { CandidatesView, SeasonView }
 pub data Seasons is Json { seasons: List<SeasonView> }
 
 pub fn list_seasons(state: State, member: Str) -> Seasons {
+  // The list has only what the member could ask for one season at a time.
+  claim every shown in result.seasons {
+    state.stored(shown.id) is some(season)
+      and season.is_open_to(member)
+      and shown == views.of_season(shown.id, season, member)
+  }
+
   Seasons {
     seasons: state.seasons_of(member).map(((id, season)) => views.of_season(id, season, member)),
   }

@@ -49,7 +49,7 @@ pub fn of_season(id: Str, season: Season, member: Str) -> SeasonView {
   }
 }
 
-fn of_company(market: Market, seat: Seat) -> CompanyView {
+pub fn of_company(market: Market, seat: Seat) -> CompanyView {
   company = market.cast.companies[seat]
   CompanyView {
     name: company.name,

@@ -1,0 +1,121 @@
+// Proves that no reply depends on what its reader may not know. Nothing calls this code.
+part secrecy_lemmas
+
+import error
+import ./cast { Seat, panel_size }
+import ./desk { Desk }
+import ./game { Game }
+import ./market { Market, Offer }
+import ./replies
+import ./review { Review }
+import ./season { Season }
+import ./state { State }
+import ./views { CandidatesView, SeasonView, of_candidates, of_season }
+
+// Whether this season looks the same to `viewer` in both states. To an outsider it always does,
+// even if one state has no such season.
+pub spec fn look_alike(state: State, other: State, viewer: Str, id: Str) -> Bool {
+  match (state.stored(id), other.stored(id)) {
+    (some(a), some(b)) =>
+      agree_for_member(a, b, viewer) or not (a.is_open_to(viewer) or b.is_open_to(viewer))
+    (some(only), none) | (none, some(only)) => not only.is_open_to(viewer)
+    (none, none) => true
+  }
+}
+
+// This lists all that a member may know before the end. Whatever it leaves out is a secret, such as
+// the seed, skills, appeal, tempers, blind spots, and a rival's needs, interviews and open offers.
+spec fn agree_for_member(season: Season, other: Season, viewer: Str) -> Bool {
+  season.settings == other.settings
+    and season.host == other.host
+    and season.teams == other.teams
+    and season.night_falls_at == other.night_falls_at
+    and match (season.game, other.game) {
+      (none, none) => true
+      (some(a), some(b)) => agree_in_public(a.market, b.market)
+        and every seat, team in season.teams {
+          if team.recruiter?.id == viewer { agree_for_team(a, b, seat) }
+        }
+      else => false
+    }
+}
+
+// Every member may know the day, the companies, their hires, and a little of each candidate.
+spec fn agree_in_public(a: Market, b: Market) -> Bool {
+  same_companies = a.cast.companies.size == b.cast.companies.size
+    and every seat, one in a.cast.companies {
+      twin = b.cast.companies[seat]
+      one.name == twin.name
+        and one.business == twin.business
+        and one.perks == twin.perks
+        and one.openings == twin.openings
+    }
+
+  a.nights == b.nights
+    and same_companies
+    and a.offers.filter(offer => offer.status is :accepted)
+      == b.offers.filter(offer => offer.status is :accepted)
+    and a.cast.candidates.size == b.cast.candidates.size
+    and every her in 0..a.cast.candidates.size { agree_on_candidate(a, b, her) }
+}
+
+// Her résumé is public, and so is whether she has walked away.
+spec fn agree_on_candidate(a: Market, b: Market, her: Size) -> Bool {
+  (one, twin) = (a.cast.candidates[her], b.cast.candidates[her])
+  is_hired = any offer in a.offers { offer.candidate == her and offer.status is :accepted }
+  one.name == twin.name
+    and one.background == twin.background
+    and one.resume_stars == twin.resume_stars
+    and one.arrives_on == twin.arrives_on
+    and (is_hired or (one.leaves_on <= a.nights) == (twin.leaves_on <= b.nights))
+}
+
+// A team may also know its own needs, interviews, notes and offers, and its interviewers' names.
+spec fn agree_for_team(a: Game, b: Game, seat: Seat) -> Bool {
+  (one, twin) = (a.market.cast.companies[seat], b.market.cast.companies[seat])
+  one.needs == twin.needs
+    and a.schedules[seat] == b.schedules[seat]
+    and a.market.offers.filter(offer => offer.company == seat)
+      == b.market.offers.filter(offer => offer.company == seat)
+    and every at in 0..panel_size { one.panel[at].name == twin.panel[at].name }
+}
+
+type Outcome<T> = replied(T) | refused(error.Error)
+
+fn outcome<T>(reply: fn() -> T fails error.Error) -> Outcome<T> {
+  :replied(reply() catch failure { return :refused(failure) })
+}
+
+// Each GET under /seasons/:id. Add a case for each new one.
+pub type Get = season | candidates | desk | review
+
+type Page = season(SeasonView) | candidates(CandidatesView) | desk(Desk) | review(Review)
+
+fn page(state: State, viewer: Str, id: Str, get: Get) -> Page {
+  match get {
+    :season => :season(replies.show_season(state, viewer, id))
+    :candidates => :candidates(replies.list_candidates(state, viewer, id))
+    :desk => :desk(replies.show_desk(state, viewer, id))
+    :review => :review(replies.show_review(state, viewer, id))
+  }
+}
+
+spec fn is_over_for(state: State, viewer: Str, id: Str) -> Bool {
+  state.stored(id) is some(season)
+    and season.is_open_to(viewer)
+    and season.game is some(game)
+    and game.market.nights == 21
+}
+
+// No secret changes the reply to a GET, or its refusal, apart from a member's review at the end.
+pub fn reads_keep_secrets(a: State, b: State, viewer: Str, id: Str, get: Get) -> ProofOnly<Bool>
+    fails nothing {
+  claim result
+
+  spec applies =
+    look_alike(a, b, viewer, id) and not (get is :review and is_over_for(a, viewer, id))
+  proof same_views(a, b, viewer, id)
+  first = outcome(() => page(a, viewer, id, get))
+  second = outcome(() => page(b, viewer, id, get))
+  proof_only(not applies or identical(first, second))
+}
