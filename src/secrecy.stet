@@ -2,10 +2,12 @@
 part secrecy_lemmas
 
 import error
+import server/saved_state { Tx }
 import ./cast { Seat, panel_size }
 import ./desk { Desk }
-import ./game { Game }
+import ./game { Game, Move }
 import ./market { Market, Offer }
+import ./refusal { Refusal }
 import ./replies
 import ./review { Review }
 import ./season { Season }
@@ -33,9 +35,7 @@ spec fn agree_for_member(season: Season, other: Season, viewer: Str) -> Bool {
     and match (season.game, other.game) {
       (none, none) => true
       (some(a), some(b)) => agree_in_public(a.market, b.market)
-        and every seat, team in season.teams {
-          if team.recruiter?.id == viewer { agree_for_team(a, b, seat) }
-        }
+        and if season.seat_of(viewer) is some(seat) { agree_for_team(a, b, seat) }
       else => false
     }
 }
@@ -118,4 +118,53 @@ pub fn reads_keep_secrets(a: State, b: State, viewer: Str, id: Str, get: Get) ->
   first = outcome(() => page(a, viewer, id, get))
   second = outcome(() => page(b, viewer, id, get))
   proof_only(not applies or identical(first, second))
+}
+
+// No secret changes the reply to a move, or its refusal. The states then still look alike, so a
+// run of moves and reads tells nothing either.
+pub fn moves_keep_secrets(
+  edit a: State,
+  edit b: State,
+  tx: Tx,
+  id: Str,
+  move: Move,
+) -> ProofOnly<Bool> fails nothing {
+  claim result
+
+  viewer = tx.user_id
+  spec applies = look_alike(a, b, viewer, id)
+  proof {
+    if applies
+        and game_of(a, viewer, id) is some((one, seat))
+        and game_of(b, viewer, id) is some((twin, _)) {
+      same_move(one, twin, seat, move)
+    }
+  }
+
+  first = try_move(edit a, tx, id, move)
+  second = try_move(edit b, tx, id, move)
+  prove if applies { look_alike(a, b, viewer, id) }
+  proof same_views(a, b, viewer, id)
+  prove if applies and first is :replied(_) { identical(first, second) }
+  prove if applies and first is :refused(_) { identical(first, second) }
+  proof_only(not applies or (identical(first, second) and look_alike(a, b, viewer, id)))
+}
+
+// To everyone else, a season looks the same after a team's move as it did before.
+pub fn moves_are_secret(
+  edit state: State,
+  tx: Tx,
+  id: Str,
+  move: Move,
+  viewer: Str,
+) -> ProofOnly<Bool> fails nothing {
+  claim result
+
+  spec before = state
+  proof {
+    if game_of(state, tx.user_id, id) is some((game, seat)) { move_is_unseen(game, seat, move) }
+  }
+
+  _ = outcome(() => replies.make_move(edit state, tx, id, move))
+  proof_only(viewer == tx.user_id or look_alike(before, state, viewer, id))
 }
