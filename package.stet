@@ -9,3 +9,4 @@ limits src/main.stet
   // A new route that reads a season goes through src/replies, and only the review tells the truth.
   only src/replies may use src/state.State.season, src/state.State.seasons_of, src/review.of_game
   only src/review may use src/hindsight.stet
+  nobody may use saved_state.Tx.skip_proof

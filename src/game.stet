@@ -11,6 +11,13 @@ import ./refusal { Refusal }
 pub type Game { seed: u64, pub readonly market: Market, pub readonly schedules: List<Schedule> }
   claim @schedules.size == @market.cast.companies.size
 
+  // A hire is never undone.
+  claim every method {
+    every offer in (old @market).offers {
+      if offer.status is :accepted { @market.offers.has(offer) }
+    }
+  }
+
 pub Game is store.Row
 pub Game is Equal
 

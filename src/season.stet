@@ -23,6 +23,9 @@ pub type Season {
 } where teams.size <= max_teams
   claim if @game is some(game) { game.schedules.size == @teams.size }
 
+  // A hire is never undone.
+  claim every method { @keeps_hires_of(old self) }
+
 pub Season is store.Row
 pub Season is Equal
 
@@ -150,4 +153,11 @@ fn Season.day_length(self) -> Duration { 1m * @settings.day_minutes }
 pub fn Season.accepted_offers(self) -> List<Offer> {
   game = @game else return []
   game.market.offers.filter(offer => offer.is_accepted())
+}
+
+pub spec fn Season.keeps_hires_of(self, earlier: Season) -> Bool {
+  before = earlier.game else return true
+  @game is some(after) and every offer in before.market.offers {
+    if offer.status is :accepted { after.market.offers.has(offer) }
+  }
 }

@@ -101,7 +101,15 @@ fn State.end_day(edit self, edit tx: Tx, id: Str) {
 // The library calls this as the member who deleted their account.
 pub fn State.remove_member(edit self, edit tx: Tx, _member_id: Str) {
   State { seasons: _ } = self  // A new table won't compile until it's listed here.
-  for id in @seasons.all_with_key(it => it.member, tx.user_id).keys() { @leave_season(tx, id) }
+  for id in @seasons.all_with_key(it => it.member, tx.user_id).keys() {
+    invariant every key: Text {
+      if @stored(key) is some(now) {
+        (old self).stored(key) is some(was) and now.keeps_hires_of(was)
+      }
+    }
+
+    @leave_season(tx, id)
+  }
 }
 
 pub State is saved_state.Stored {
@@ -129,7 +137,8 @@ pub State is saved_state.Stored {
       earlier.accepted_offers().all(offer => kept.has(offer))
     })
 
-    tx.guard_rule("a hire is never undone", hires_stand)
+    kept_hires = tx.keeps_rule("a hire is never undone", hires_stand)
+    proved require kept_hires
 
     tx.guard_rule(
       "a member is in at most 100 seasons",
