@@ -1,3 +1,5 @@
+import ./samples
+
 test "a company can make an offer only once it has its own note on her" {
   var game = Game(1, teams: 2, openings: 1)
   game.play(0, :interview(0, 0, 1))
@@ -32,6 +34,27 @@ test "a team's notes don't depend on its rivals' interviews" (seed: u64) {
   quiet.pass_night()
   busy.pass_night()
   expect quiet.schedules[1] == busy.schedules[1]
+}
+
+test "a team's interviews change nothing for its rivals on any night" (seed: u64) {
+  var quiet = Game(seed, teams: 3, openings: 5), busy = copy quiet, rng = random.new(seed)
+  secretive = rng.below(3)
+  rivals = [0, 1, 2].filter(seat => seat != secretive)
+  for day in 1..=21 {
+    busy.play(secretive, :interview(rng.below(4 + day / 2), rng.below(4), 1)) catch _ {}
+    for seat in rivals + rivals {
+      move = samples.random_move(edit rng, day)
+      quiet.play(seat, move) catch _ {}
+      busy.play(seat, move) catch _ {}
+    }
+
+    quiet.pass_night()
+    busy.pass_night()
+    expect quiet.market == busy.market
+    for seat in rivals { expect quiet.schedules[seat] == busy.schedules[seat] }
+  }
+
+  expect quiet != busy
 }
 
 test "no move is made after the season" (move: Move) {

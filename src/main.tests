@@ -8,6 +8,11 @@ import server/scenarios {
   wait,
 }
 import server/two_worlds
+import server/verbs { Verbs }
+import ./cast { Candidate }
+import ./game { Game }
+import ./samples
+import ./season as seasons
 
 fn with_server(scenario: fn()) { scenarios.run(main, scenario) }
 
@@ -281,6 +286,159 @@ test "a rival can't tell whom a team has made an offer" with scenarios {
     expect offer(bo, season, 0, 9).status() == 200
     expect bo.delete("{season}/offers/0").status() == 200
   })
+}
+
+// The two worlds have the same names and résumés, but differ in the seed, the candidates' skills
+// and tastes, and the interviewers' flaws. In world 0, a candidate holds an offer from team 0 until
+// its deadline, since she likes the other teams more.
+fn game_in(world: Int) -> Game {
+  her = samples.candidate([10, 20, 30])
+  var cast = samples.with_candidates([her, her, Candidate { ..her, arrives_on: 12 }])
+  if world == 0 { return Game.with_cast(0, cast) }
+
+  for edit person in cast.candidates {
+    person = Candidate {
+      ..samples.candidate([60, -5, 0], fit: 35, settles_on: 15),
+      name: person.name,
+      arrives_on: person.arrives_on,
+      cares_about: :high_pay,
+    }
+  }
+
+  for edit company in cast.companies {
+    for at in 0..4 {
+      company.panel[at].harshness = 7
+      company.panel[at].blind_spot = samples.company(1).panel[3 - at].blind_spot
+    }
+  }
+
+  Game.with_cast(1, cast)
+}
+
+const rig_route = "POST /seasons/:id/rig/:world"
+
+fn rig(caller: http.SignedIn<Text>, request: http.Request, id: Str, world: Int) -> http.Response {
+  database.write(request, caller, (state, tx) => {
+    _ = state.change_season(tx, id, season => seasons.rig(edit season, game_in(world)))
+    http.text(200, "world {world}")
+  })
+}
+
+// The real routes, and one more by which a test chooses a season's truth.
+fn add_rigged_routes(edit router: http.Router<Text>) {
+  add_routes(edit router)
+  router.write(rig_route, rig)
+}
+
+fn rigged_main() -> u8 {
+  with saved_state.Store = database.open() {
+    http.serve(
+      "127.0.0.1",
+      8090,
+      http.Config {},
+      sign_in,
+      http.coded_errors,
+      add_rigged_routes,
+      store: database.upkeep(),
+    )
+  }
+
+  0
+}
+
+fn with_rigged_server(scenario: fn()) {
+  scenarios.run(() => rigged_main() catch _ { panic("the server failed") }, scenario)
+}
+
+// A season of three teams, whose host has none.
+data Class { season: Text, host: TestClient, teams: List<TestClient>, stranger: TestClient }
+
+fn start_class() -> Class {
+  host = sign_up("host")
+  teams = ["ann", "bo", "cy"].map(name => sign_up(name))
+  season = host_season(host, `{"title":"Spring","openings":1}`)
+  for team in teams { expect team.post("{season}/teams", "").status() == 201 }
+  expect host.post("{season}/start", "").status() == 200
+  expect host.post("{season}/rig/0", "").status() == 200
+  Class { season, host, teams, stranger: sign_up("stranger") }
+}
+
+// Those from whom team 0's secrets are kept.
+fn Class.onlookers(self) -> List<TestClient> { [@teams[1], @host, @stranger] }
+
+fn Class.pass_nights(self, first: Int, last: Int) {
+  for today in first..=last {
+    for team in @teams { expect ready(team, @season, today).status() == 200 }
+  }
+}
+
+// Team 1 makes every kind of move on the first candidate, whom it has met, and takes each back.
+fn Class.probe(self) {
+  rival = @teams[1]
+  expect interview(rival, @season, 0).status() == 200
+  expect rival.delete("{@season}/interviews/0").status() == 200
+  expect offer(rival, @season, 0, 21).status() == 200
+  expect rival.delete("{@season}/offers/0").status() == 200
+}
+
+// Plays on to the last day, while the onlookers look at all that they can each morning.
+fn Class.watch_from(self, first: Int) {
+  for today in first..21 {
+    for onlooker in @onlookers() {
+      for page in ["", "/candidates", "/desk", "/review"] { _ = onlooker.get(@season + page) }
+    }
+
+    @pass_nights(today, today)
+  }
+}
+
+test "on no day can a rival or the host tell of a team's interviews, or of its offer that she holds"
+    with scenarios {
+  set_time_limit(5m)
+  two_worlds.run(
+    with_rigged_server,
+    worlds => {
+      class = start_class()
+      (season, ann) = (class.season, class.teams[0])
+      for team in class.teams { expect interview(team, season, 0).status() == 200 }
+      class.pass_nights(1, 1)
+
+      _ = worlds.secretly(owner: ann, outsiders: class.onlookers(), () => {
+        expect interview(ann, season, 1).status() == 200
+        offer(ann, season, 0, 21)
+      })
+
+      class.watch_from(2)
+
+      // In the world that has the secret, she has now held the offer for 19 nights.
+      desk = ann.get("{season}/desk")
+      expect desk.int_at("interviews.size") == 1 or desk.text_at("offers.0.status") == "held"
+      class.probe()
+    },
+    except: [rig_route],
+  )
+}
+
+test "on no day can a team with no notes, or the host, tell the truth about anyone" with scenarios {
+  set_time_limit(5m)
+  two_worlds.run(
+    with_rigged_server,
+    worlds => {
+      class = start_class()
+      (season, ann) = (class.season, class.teams[0])
+      _ = worlds.secretly_either(
+        owner: ann,
+        outsiders: class.onlookers(),
+        () => ann.post("{season}/rig/0", ""),
+        () => ann.post("{season}/rig/1", ""),
+      )
+
+      expect interview(ann, season, 0).status() == 200
+      class.watch_from(1)
+      expect interview(class.teams[1], season, 0).status() == 200
+    },
+    except: [rig_route],
+  )
 }
 
 // The next two tests find each route by themselves, starting from this set-up.

@@ -85,3 +85,14 @@ test "a season shows its settings, its clock, and who plays which company" {
   expect shown.teams.filter_map(team => team.company?.name)
     == season.started_game().market.cast.companies.map(company => company.name)
 }
+
+test "nothing is shown of a candidate who has yet to arrive" (other: Candidate) {
+  lists = [samples.candidate([10]), other].map(late => {
+    arrives_on = max(late.arrives_on, 2)
+    var cast = samples.with_candidates([samples.candidate([10])])
+    cast.candidates.push(Candidate { ..late, arrives_on })
+    of_candidates(Market(cast))
+  })
+
+  expect lists[0] == lists[1]
+}
