@@ -441,6 +441,29 @@ test "on no day can a team with no notes, or the host, tell the truth about anyo
   )
 }
 
+test "after the last night, every member is sent the same review, and a stranger none"
+    with scenarios {
+  with_rigged_server(() => {
+    class = start_class()
+    (season, bo) = (class.season, class.teams[1])
+    expect interview(bo, season, 0).status() == 200
+    class.pass_nights(1, 1)
+    expect offer(bo, season, 0, 2).status() == 200
+    class.pass_nights(2, 21)
+
+    review = class.host.get("{season}/review")
+    expect review.text_at("teams.0.company") == "Bobbin" and review.int_at("teams.0.score") == 20
+    expect review.json_at("teams.1.missed.0")
+      == `{"candidate":0,"name":"Ada","true_fit":70,"notes_said":[],"why":"never_interviewed",`
+        + `"would_have_come":false,"hired_by":"Bobbin"}`
+    expect review.int_at("missed_matches.size") == 5
+    expect review.json_at("missed_matches.2")
+      == `{"team":2,"company":"Cog","candidate":0,"name":"Ada","true_fit":70,"hired_by":"Bobbin"}`
+    expect class.teams.all(team => team.get("{season}/review").body == review.body)
+    expect class.stranger.get("{season}/review").status() == 404
+  })
+}
+
 // The next two tests find each route by themselves, starting from this set-up.
 fn set_up_customer(name: Str) -> Customer {
   (owner, spare) = (sign_up(name), log_in(name))
