@@ -9,6 +9,12 @@ SPEC.md is a brief, so these were decided without the owner.
   said. It would rather leave an opening empty than hire someone at or below its bar.
 - **Can an offer be withdrawn?** Not once the candidate has seen it. Otherwise a long deadline would
   cost nothing. Offers have no salary, since the brief names none.
+- **How much may a night give away?** Rule 7 is about what's shown, and a team can still draw
+  conclusions from its own notes and answers. A note's `cares_about` is always true, and
+  `not_interested` says that she prefers her old job. `prefers_another_offer` says that some rival
+  has made her an offer, which may still be open, and with two teams that names the rival.
+- **Is someone with a season's id an outsider?** Yes, until they join. But a refused join tells them
+  that the season exists, and that it's full or has started.
 
 ## Rules that must always hold
 1. A candidate accepts at most one offer, and a hire is never undone.

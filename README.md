@@ -75,20 +75,56 @@ repeats an `Idempotency-Key` header isn't made twice.
 
 ## How we know it's right
 
-**Proved:**
+**Proved about play:**
 - A candidate accepts at most one offer. It's never one that she likes less than another in her hand
   that night, or than her old job.
+- After a night she has answered every offer, and holds at most one: the best that she had.
+- No route or job undoes a hire, for as long as its season is kept.
 - No company has more live offers and hires than openings.
 - No offer is still open after the night of its deadline.
-- No team's interviews add up to more than its hours for the season.
-- Both sides would prefer each missed match that's found, and no such pair is left out. The formula
-  for fit, and copying the pairs into the reply, are only tested.
-- The review is refused until the 21st night has passed.
+- No team's interviews add up to more than its hours for the season, and no booking takes an
+  interviewer past 2 hours that day.
+- Every fair interview, offer, cancellation and taking back is allowed, and any other is refused and
+  changes nothing. `Game.is_fair` in src/game.stet says what's fair. An interview or an offer is
+  recorded as it was asked for.
+- A member's move leaves every other team's interviews and offers alone.
 
-**Checked on every save:** a hire is never undone, only its members and its clock change a season
-(apart from someone joining it), and nobody is in more than 100 seasons.
+**Proved about the review:**
+- Every member gets it once the 21st night has passed, and nobody gets it sooner.
+- Both sides would prefer each missed match in it, and no such pair is left out.
+- Each team's `missed` list has everyone whom it missed and nobody else, and says truly whether she'd
+  have come. There and in the missed matches, her name, her true fit and who hired her are right.
+- Each team is listed once, in order of score, with its real score and its hires' numbers.
 
-**Only tested:** that fair moves are allowed; when a candidate holds, gambles or walks away; the
-notes and each interviewer's daily hours; the rest of the review; that secrets stay hidden from
-rivals and outsiders; and that moves and nights survive races, crashes and a failing disk.
-test/run.stet plays the largest season against the built server.
+**Proved about secrets,** on every day, for a team, a host with no team and an outsider.
+`look_alike` in src/secrecy.stet lists what each may know, and all else is secret: the seed, the
+truth about candidates and interviewers, and a rival's needs, interviews, and open or declined offers.
+- No secret changes the season's page, the candidate list, a desk or the reply to a move, or any of
+  their refusals, or the refusal of an early review. An outsider is answered there as if the season
+  didn't exist.
+- Nobody else can tell from those replies that a team has moved today.
+- The list of your seasons has only the pages of seasons that you're in.
+
+These say nothing of nights, whose notes and answers are meant to depend on secrets (see NOTES.md).
+Nor do they cover how long a reply takes, or what can be guessed from what's public.
+
+**Where the proofs stop.** They cover calls that return, and not panics. Those about replies end at
+src/replies.stet. Signing in, the handlers that pass it the caller and the move, and writing JSON are
+only tested. The store is trusted to read back what it saved.
+
+**Checked on every save:** only its members and its clock change a season (apart from someone joining
+it), and nobody is in more than 100 seasons.
+
+**Only tested:**
+- Whether a candidate holds her best offer, accepts it or gambles, and when night falls.
+- Inventing the cast, what the notes say, and which reason a refusal gives.
+- That the desk, the candidate list and the season's page show the right values.
+- The rest of the review: the interviewers and the notes that misled, `notes_said`, `why`, a hire's
+  name and fit, and the order of the other lists and that they have no repeats. The whole review is
+  compared with a plain one (src/review_model.tests) on random seasons.
+- That candidates stay hidden until they arrive, that a team's interviews change nothing for its
+  rivals at night, and that the other routes keep the secrets. Two tests play all 21 days through
+  the routes in two worlds with different secrets, and compare what a rival, the host and a stranger
+  are sent.
+- That moves and nights survive races, crashes and a failing disk. test/run.stet plays the largest
+  season against the built server.
