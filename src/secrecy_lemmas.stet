@@ -119,7 +119,6 @@ proof fn filter_without_first(offers: [Offer], wide: fn(Offer) -> Bool, narrow: 
   if offers.find_where(narrow) is some(at) {
     spec front = offers[..at].filter(wide)
     prove offers.filter(wide) == front + [offers[at]] + offers[at + 1..].filter(wide)
-    prove offers.filter(wide).find_where(narrow) == front.size
   }
 }
 
