@@ -112,6 +112,44 @@ test "a low note doesn't mislead if the team made her an offer, before it or aft
     == if offering_team == 0 { [] } else { [(1, :talked_down), (2, :talked_down)] }
 }
 
+test "a low note doesn't mislead if it came back after her last night" {
+  last_night = each(3, 21)
+  var game = Game.with_cast(1, with_candidates([candidate([30], fit: 75, leaves_on: last_night)]))
+  for day in 1..=last_night {
+    if day >= last_night - 1 { game.play(0, :interview(0, harsh, 2)) }
+    game.pass_night()
+  }
+
+  expect misled(finish(edit game)) == [(last_night - 1, :talked_down)]
+}
+
+test "a low note doesn't mislead if it came back after a rival had hired her" {
+  var game = Game.with_cast(1, with_candidates([candidate([10, 20, 30], fit: 75)]))
+  game.play(1, :interview(0, fair, 2))
+
+  // She holds the rival's offer on the second night, and accepts it on the third.
+  for day in 1..=3 {
+    game.play(0, :interview(0, harsh, 2))
+    if day == 2 { game.play(1, :offer(0, 3)) }
+    game.pass_night()
+  }
+
+  expect misled(finish(edit game)) == [(1, :talked_down), (2, :talked_down)]
+}
+
+test "a low note doesn't mislead unless the team had an opening for her afterward" {
+  is_other_willing = each(true, false)
+  other = candidate([if is_other_willing { 10 } else { 0 }, 20], fit: 55)
+  var game = Game.with_cast(1, with_candidates([candidate([30], fit: 75), other]))
+  game.play(0, :interview(1, fair, 2))
+  game.pass_night()
+  game.play(0, :offer(1, 9))
+  game.play(0, :interview(0, harsh, 2))
+
+  low_notes = misled(finish(edit game)).filter(note => note.1 is :talked_down)
+  expect low_notes == if is_other_willing { [] } else { [(2, :talked_down)] }
+}
+
 test "the review gives each interviewer's temper, what the notes said, and who hired her" {
   var game = Game.with_cast(1, with_candidates([candidate([30, 0, 10], fit: 75)]))
   game.play(0, :interview(0, harsh, 2))
