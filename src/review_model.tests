@@ -11,21 +11,52 @@ import ./review {
 }
 import ./samples
 
-test "the review of a random season agrees with a plain one" (seed: u64) {
+// The last day on which each team could have made each candidate an offer, if there was one.
+type LastChances = Map<(Seat, Size), Int>
+
+// Plays a season at random. Each morning it tries every offer, to see which the game would allow.
+fn random_season(seed: u64) -> (Game, LastChances) {
   var rng = random.new(seed)
   var game = Game(seed, teams: rng.between(1, 8), openings: rng.between(1, 5))
-  for _ in 0..21 {
+  var chances = Map<(Seat, Size), Int>()
+  for day in 1..=21 {
+    var market = copy game.market
+    for seat in 0..market.cast.companies.size {
+      for her in 0..market.cast.candidates.size {
+        market.make_offer(seat, her, day) catch _ { continue }
+        market.take_back_offer(seat, her)
+        chances[(seat, her)] = day
+      }
+    }
+
     samples.move_at_random(edit game, edit rng)
     game.pass_night()
   }
 
-  expect review.of_game(game) == plain_review(game)
+  (game, chances)
 }
 
-fn plain_review(game: Game) -> Review {
+test "no interviewer is blamed for a note that the team couldn't act on" (seed: u64) {
+  (game, chances) = random_season(seed)
+  for team in review.of_game(game).teams {
+    for note in team.interviewers.flat_map(one => one.misled) {
+      her = game.market.cast.candidates.find_where(person => person.name == note.name)
+        else panic("a note is about a candidate")
+
+      expect chances.get((team.team, her)) is some(last) and last > note.day
+    }
+  }
+}
+
+test "the review of a random season agrees with a plain one" (seed: u64) {
+  (game, chances) = random_season(seed)
+  expect review.of_game(game) == plain_review(game, chances)
+}
+
+fn plain_review(game: Game, chances: LastChances) -> Review {
   var teams = List<TeamReview>(), missed_matches = List<MissedMatch>()
   for seat, company in game.market.cast.companies {
-    team = plain_team(game, seat)
+    team = plain_team(game, chances, seat)
     teams.insert(teams.count(earlier => earlier.score >= team.score), team)
     for her, person in game.market.cast.candidates {
       if not is_missed(game, seat, her) or not would_come(game, seat, her) { continue }
@@ -43,7 +74,7 @@ fn plain_review(game: Game) -> Review {
   Review { teams, missed_matches }
 }
 
-fn plain_team(game: Game, seat: Seat) -> TeamReview {
+fn plain_team(game: Game, chances: LastChances, seat: Seat) -> TeamReview {
   var missed = List<Missed>()
   for fit in reverse 0..=100 {
     for her in 0..game.market.cast.candidates.size {
@@ -62,12 +93,18 @@ fn plain_team(game: Game, seat: Seat) -> TeamReview {
     company: game.market.cast.companies[seat].name,
     score: staff(game, seat).sum(her => truth(game, seat, her) - 50),
     hired: staff(game, seat).map(her => appraisal(game, seat, her)),
-    interviewers: List.filled_by(4, at => plain_interviewer(game, seat, at, missed)),
+    interviewers: List.filled_by(4, at => plain_interviewer(game, chances, seat, at, missed)),
     missed,
   }
 }
 
-fn plain_interviewer(game: Game, seat: Seat, at: Panelist, missed: [Missed]) -> InterviewerReview {
+fn plain_interviewer(
+  game: Game,
+  chances: LastChances,
+  seat: Seat,
+  at: Panelist,
+  missed: [Missed],
+) -> InterviewerReview {
   var notes = 0, misled = List<MisleadingNote>()
   for interview in game.schedules[seat].interviews {
     if interview.interviewer != at { continue }
@@ -77,9 +114,13 @@ fn plain_interviewer(game: Game, seat: Seat, at: Panelist, missed: [Missed]) -> 
     (said, true_fit) = (weigh(game, seat, note.scores), truth(game, seat, her))
     offers = offers_to(game, seat, her)
     is_poor = true_fit <= 50 or missed.any(other => other.who.value.true_fit > true_fit)
+    had_chance = chances.get((seat, her)) is some(last) and last > day
     effect: Effect = if said >= true_fit + 10 and is_poor and offers.any(one => one.made_on > day) {
       :talked_up
-    } else if said <= true_fit - 10 and is_missed(game, seat, her) and offers.is_empty() {
+    } else if said <= true_fit - 10
+        and is_missed(game, seat, her)
+        and offers.is_empty()
+        and had_chance {
       :talked_down
     } else {
       continue
