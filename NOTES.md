@@ -41,5 +41,7 @@ SPEC.md is a brief, so these were decided without the owner.
   or one of its hires, whether or not she'd have come. A tie on either side isn't a missed match.
 - A note *misled* its team if its fit was 10 or more too high and an offer followed, to someone at or
   below the bar or worse than a candidate it missed. So did one that was 10 or more too low, on
-  someone it missed and made no offer.
+  someone it missed and made no offer, if on a later day she was still looking and it had a free
+  opening. For an answer that was saved without its night, the review assumes that a decline came at
+  once, and a hire as late as it could.
 - Teams with the same score are listed in the order they joined.

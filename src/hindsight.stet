@@ -1,6 +1,6 @@
 // Who would rather have had whom, judged by the truth and not by anyone's notes.
-import ./cast { Seat, bar, max_teams }
-import ./market { Market }
+import ./cast { Day, Seat, bar, max_teams }
+import ./market { Market, Offer }
 
 pub data Match { company: Seat, candidate: Size }
 
@@ -128,6 +128,27 @@ pub fn missed_by(market: Market, company: Seat) -> List<Size> {
   }
 
   missed.sorted_by(candidate => -true_fit(market, company, candidate))
+}
+
+// Whether there was a morning after this day when she was still looking, and the company had an
+// opening to offer her.
+pub fn had_chance_after(market: Market, company: Seat, candidate: Size, day: Day) -> Bool {
+  hire = market.offers.first_where(offer => offer.candidate == candidate and offer.is_accepted())
+  leaves_on = market.cast.candidates[candidate].leaves_on
+  last_night = if hire is some(offer) { min(closing_night(offer), leaves_on) } else { leaves_on }
+  offers = market.offers.filter(offer => offer.company == company)
+  any night in day..last_night {
+    tied_up = offers.count(offer => {
+      offer.made_on <= night and (offer.is_accepted() or closing_night(offer) > night)
+    })
+
+    tied_up < market.cast.companies[company].openings
+  }
+}
+
+// If an older save doesn't say, this is the night that would have left a team the most chances.
+fn closing_night(offer: Offer) -> Day {
+  offer.closed_on else if offer.status is :declined(_) { offer.made_on } else { offer.deadline }
 }
 
 // Each hire earns the points by which her fit is above the bar, and loses those by which it's

@@ -1,4 +1,5 @@
 import ./cast { Candidate }
+import ./market as markets
 import ./samples { candidate, with_candidates }
 
 // Plays out a season in which these are the only offers.
@@ -67,5 +68,20 @@ test "a team's missed matches are the willing among those it missed" (seed: Int)
     willing = missed_by(market, company).filter(missed => is_willing(market, company, missed))
     listed = missed_matches(market).filter(pair => pair.company == company)
     expect willing.sorted() == listed.map(pair => pair.candidate)
+  }
+}
+
+test "an older save keeps every chance that a team had, and gains none after her last night" (
+  seed: Int,
+  day: Day,
+) {
+  market = samples.played_at_random(seed)
+  var older = copy market
+  markets.forget_closing_nights(edit older)
+  for seat in 0..market.cast.companies.size {
+    for her, person in market.cast.candidates {
+      if had_chance_after(market, seat, her, day) { expect had_chance_after(older, seat, her, day) }
+      if day >= person.leaves_on { expect not had_chance_after(older, seat, her, day) }
+    }
   }
 }

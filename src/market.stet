@@ -15,6 +15,7 @@ pub data Offer {
   made_on: Day,
   deadline: Day,
   status: Status = :sent,
+  closed_on: Day? = none,  // the night when she accepted or declined, which older saves lack
 }
 
 pub fn Offer.is_live(self) -> Bool { @status is :sent | :held }
@@ -195,11 +196,12 @@ pub fn Market.pass_night(edit self) {
   claim if succeeds { @nights == old @nights + 1 }
   claim @cast == old @cast and @offers.size == (old @offers).size
 
-  // Only the status of a live offer changes, so a hire is never undone.
+  // Only her answer to a live offer changes, so a hire is never undone.
   claim every at, offer in old @offers {
     @offers[at]
       == if offer.status is :sent | :held {
-        Offer { ..offer, status: @offers[at].status }
+        status = @offers[at].status
+        Offer { ..offer, status, closed_on: if status is :held { none } else { @nights } }
       } else {
         offer
       }
@@ -242,15 +244,20 @@ pub fn Market.pass_night(edit self) {
   }
 
   tonight = @today()
-  answered =
-    List.filled_by(@offers.size, at => Offer { ..@offers[at], status: @answer(at, tonight) })
+  answered = List.filled_by(@offers.size, at => {
+    offer = @offers[at]
+    if not offer.is_live() { return offer }
+    status = @answer(at, tonight)
+    Offer { ..offer, status, closed_on: if status is :held { none } else { tonight } }
+  })
+
   @offers = answered
   @nights = tonight
 }
 
+// Her answer to a live offer.
 fn Market.answer(self, at: Size, tonight: Day) -> Status {
   offer = @offers[at]
-  if not offer.is_live() { return offer.status }
   if @appeal(offer) <= 0 { return :declined(:not_interested) }
   if not @is_favorite(at) { return :declined(:prefers_another_offer) }
 

@@ -222,7 +222,9 @@ fn of_interviewer(game: Game, seat: Seat, at: Panelist, missed: [Size]) -> Inter
       got_offer: last_offer(market, seat, candidate) is some(offer)
         and offer.made_on > interview.day,
       was_poor_choice: truth <= bar or missed.any(other => true_fit(market, seat, other) > truth),
-      was_passed_over: missed.has(candidate) and last_offer(market, seat, candidate) is none,
+      was_passed_over: missed.has(candidate)
+        and last_offer(market, seat, candidate) is none
+        and hindsight.had_chance_after(market, seat, candidate, interview.day),
     }
 
     name = market.cast.candidates[candidate].name
@@ -245,7 +247,8 @@ fn of_interviewer(game: Game, seat: Seat, at: Panelist, missed: [Size]) -> Inter
   }
 }
 
-// What became of a candidate after a note on her.
+// What became of a candidate after a note on her. A team can only pass over someone whom it could
+// still have made an offer.
 data Outcome { got_offer: Bool, was_poor_choice: Bool, was_passed_over: Bool }
 
 const misleading_error = 10
