@@ -210,6 +210,23 @@ test "night falls when every team is ready, and brings the notes" with scenarios
   })
 }
 
+test "a team whose recruiter left is shown as ready, and once all have left the host gets the review"
+    with scenarios {
+  with_server(() => {
+    (host, ann, bo) = (sign_up("host"), sign_up("ann"), sign_up("bo"))
+    season = host_season(host)
+    for team in [ann, bo] { expect team.post("{season}/teams", "").status() == 201 }
+    expect host.post("{season}/start", "").status() == 200
+
+    expect bo.delete("{season}/me").status() == 204
+    shown = host.get(season)
+    expect ann.delete("{season}/me").status() == 204
+    expect host.get("{season}/review").status() == 200
+    expect shown.json_at("teams.0.is_ready") == "false"
+      and shown.json_at("teams.1.is_ready") == "true"
+  })
+}
+
 test "night falls by the clock, an outage costs one day at most, and the season ends"
     with scenarios {
   with_server(() => {
