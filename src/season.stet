@@ -26,10 +26,19 @@ pub type Season {
   // A hire is never undone.
   claim every method { @keeps_hires_of(old self) }
 
+  // A season never starts to wait for nobody. An older save may be doing so already.
+  claim every pub method {
+    if (old self).waits_rightly() { @waits_rightly() }
+  }
+
 pub Season is store.Row
 pub Season is Equal
 
-pub fn Season.new(take settings: Settings, host: Str) -> Season { Season { settings, host } }
+pub fn Season.new(take settings: Settings, host: Str) -> Season {
+  claim result.waits_rightly()
+
+  Season { settings, host }
+}
 
 // A season is open to its host and its recruiters. Everyone else is an outsider.
 pub spec fn Season.is_open_to(self, member: Str) -> Bool {
@@ -159,5 +168,15 @@ pub spec fn Season.keeps_hires_of(self, earlier: Season) -> Bool {
   before = earlier.game else return true
   @game is some(after) and every offer in before.market.offers {
     if offer.status is :accepted { after.market.offers.has(offer) }
+  }
+}
+
+// In the lobby every recruiter has yet to play, and while the clock runs, at least one has.
+spec fn Season.waits_rightly(self) -> Bool {
+  if @game is none {
+    every team in @teams { team.recruiter is not none and not team.is_ready }
+  } else {
+    @night_falls_at is none
+      or any team in @teams { team.recruiter is not none and not team.is_ready }
   }
 }

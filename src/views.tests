@@ -96,3 +96,27 @@ test "nothing is shown of a candidate who has yet to arrive" (other: Candidate) 
 
   expect lists[0] == lists[1]
 }
+
+type Event = ready | leaves | time_is_up
+
+test "a season in play is shown as waiting for someone, and never for someone who has left" (
+  events: List<(Event, Seat)>,
+) {
+  (now, names) = (Moment.epoch(), ["ann", "bo", "cy"])
+  var season = Season(Settings { title: "Spring", openings: 1, day_minutes: 30 }, "host")
+  for name in names { season.join(Recruiter { id: name, name }) }
+  season.start("host", 1, now)
+  for (event, who) in events {
+    today = of_season("7", season, "host").day else break
+    match event {
+      :ready => season.declare_ready(names[who % 3], today, now) catch :not_playing {}
+      :leaves => season.leave(names[who % 3], now)
+      :time_is_up => season.end_day(now)
+    }
+
+    shown = of_season("7", season, "host")
+    awaited = shown.teams.filter(team => not team.is_ready)
+    expect awaited.all(team => team.recruiter is not none)
+    expect shown.phase is :over or not awaited.is_empty()
+  }
+}
