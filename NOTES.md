@@ -31,6 +31,7 @@ SPEC.md is a brief, so these were decided without the owner.
 - Whoever has a season's id may join it before it starts. The host can't remove a team.
 - If the host leaves before the start, the season is called off. After the start it lasts until its
   last member leaves. A team whose recruiter left keeps its hires and offers, and counts as ready.
+  So if every recruiter leaves, the remaining nights pass at once, and the host gets the review.
 - A team that is ready can still move until night falls, but can't take its readiness back.
 - A move counts for whichever day it is when the server saves it.
 - Each day is timed from the night before, so an outage ends at most one day.

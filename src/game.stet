@@ -124,3 +124,12 @@ pub fn Game.pass_night(edit self) {
 
   @market.pass_night()
 }
+
+// Passes all the nights that are left.
+pub fn Game.play_out(edit self) fails nothing {
+  claim @market.nights == 21
+
+  while not @market.is_over() {
+    @pass_night() catch _ { panic("an unfinished season has a night to come") }
+  }
+}

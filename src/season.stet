@@ -14,6 +14,9 @@ pub data Recruiter { id: Text, name: Text }
 // A team whose recruiter has left keeps its hires, and its offers run their course.
 pub data Team { recruiter: Recruiter?, is_ready: Bool = false }
 
+// Nobody waits for a recruiter who has left.
+pub fn Team.counts_as_ready(self) -> Bool { @is_ready or @recruiter is none }
+
 pub type Season {
   pub readonly settings: Settings,
   pub readonly host: Text?,
@@ -138,7 +141,7 @@ pub fn Season.declare_ready(edit self, member: Str, day: Day, now: Moment) {
 }
 
 fn Season.end_day_if_ready(edit self, now: Moment) {
-  is_everyone_ready = @teams.all(team => team.is_ready or team.recruiter is none)
+  is_everyone_ready = @teams.all(team => team.counts_as_ready())
   if @night_falls_at is not none and is_everyone_ready { @end_day(now) }
 }
 
@@ -153,8 +156,11 @@ pub fn Season.end_day(edit self, now: Moment) {
   dusk = now + @day_length()
   edit game = @game else panic("only a started season has a night to come")
   game.pass_night() catch _ { panic("a finished season has no night to come") }
-  @night_falls_at = if game.market.is_over() { none } else { dusk }
   for edit team in @teams { team.is_ready = false }
+
+  // Once every recruiter has left, each new day finds all the teams ready.
+  if @teams.all(team => team.counts_as_ready()) { game.play_out() }
+  @night_falls_at = if game.market.is_over() { none } else { dusk }
 }
 
 fn Season.day_length(self) -> Duration { 1m * @settings.day_minutes }

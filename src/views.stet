@@ -43,7 +43,7 @@ pub fn of_season(id: Str, season: Season, member: Str) -> SeasonView {
     teams: List.filled_by(season.teams.size, seat => TeamView {
       team: seat,
       recruiter: season.teams[seat].recruiter?.name,
-      is_ready: season.teams[seat].is_ready,
+      is_ready: season.teams[seat].counts_as_ready(),
       company: season.game.map(game => of_company(game.market, seat)),
     }),
   }
