@@ -12,9 +12,22 @@ SPEC.md is a brief, so these were decided without the owner.
 - **How much may a night give away?** Rule 7 is about what's shown, and a team can still draw
   conclusions from its own notes and answers. A note's `cares_about` is always true, and
   `not_interested` says that she prefers her old job. `prefers_another_offer` says that some rival
-  has made her an offer, which may still be open, and with two teams that names the rival.
+  has made her an offer. With two teams she has then taken it, which is public. With more it may
+  still be open. Hiding the reason wouldn't hide much from a team whose note said that she was keen.
 - **Is someone with a season's id an outsider?** Yes, until they join. But a refused join tells them
-  that the season exists, and that it's full or has started.
+  that the season exists, and that it's full or has started. The other choice is a 404, which would
+  leave a latecomer thinking that the invitation was wrong.
+- **Is a company whose recruiter left still hiring?** Candidates think so, and may let another
+  team's offer run out while they wait for it. They could instead count it as full.
+- **Can a note mislead if its advice was right?** Here it can: one that said 68, "I'd be glad to work
+  with her", of someone whose fit is 80 counts as talking her down. The other choice is to count
+  only a note that put her on the wrong side of the bar.
+- **Is a 64-bit seed enough?** A guess at it can be checked against the public names, and the right
+  one gives every secret. Trying them all would take one core thousands of years, but the generator
+  isn't made for secrets, so there may be a shortcut. A prize game should use a cryptographic one.
+- **Is everyone who can sign up trusted not to flood it?** Nothing limits the rate of moves, and the
+  reply to each one that has an `Idempotency-Key` is kept for a day. One account can fill half of the
+  server's memory that way, and a few times as much disk. A rate limit on moves would slow that.
 
 ## Rules that must always hold
 1. A candidate accepts at most one offer, and a hire is never undone.

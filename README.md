@@ -88,10 +88,12 @@ repeats an `Idempotency-Key` header isn't made twice.
   changes nothing. `Game.is_fair` in src/game.stet says what's fair. An interview or an offer is
   recorded as it was asked for.
 - A member's move leaves every other team's interviews and offers alone.
+- A season is never left waiting for nightfall once every recruiter is ready or has left.
 
 **Proved about the review:**
 - Every member gets it once the 21st night has passed, and nobody gets it sooner.
-- Both sides would prefer each missed match in it, and no such pair is left out.
+- Both sides would prefer each missed match in it, and no such pair is left out. A company never
+  prefers someone at or below its bar, even to a worse hire.
 - Each team's `missed` list has everyone whom it missed and nobody else, and says truly whether she'd
   have come. There and in the missed matches, her name, her true fit and who hired her are right.
 - Each team is listed once, in order of score, with its real score and its hires' numbers.
@@ -116,12 +118,15 @@ only tested. The store is trusted to read back what it saved.
 it), and nobody is in more than 100 seasons.
 
 **Only tested:**
-- Whether a candidate holds her best offer, accepts it or gambles, and when night falls.
+- Whether a candidate holds her best offer, accepts it or gambles. A night on which she turned
+  everyone down would meet the proofs above.
+- That night falls on time, and no sooner than it should.
 - Inventing the cast, what the notes say, and which reason a refusal gives.
 - That the desk, the candidate list and the season's page show the right values.
 - The rest of the review: the interviewers and the notes that misled, `notes_said`, `why`, a hire's
   name and fit, and the order of the other lists and that they have no repeats. The whole review is
-  compared with a plain one (src/review_model.tests) on random seasons.
+  compared with a plain one (src/review_model.tests) on random seasons, and no note in it may be
+  one that its team couldn't have acted on.
 - That candidates stay hidden until they arrive, that a team's interviews change nothing for its
   rivals at night, and that the other routes keep the secrets. Two tests play all 21 days through
   the routes in two worlds with different secrets, and compare what a rival, the host and a stranger
