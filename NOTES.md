@@ -26,8 +26,9 @@ SPEC.md is a brief, so these were decided without the owner.
   one gives every secret. Trying them all would take one core thousands of years, but the generator
   isn't made for secrets, so there may be a shortcut. A prize game should use a cryptographic one.
 - **Is everyone who can sign up trusted not to flood it?** Nothing limits the rate of moves, and the
-  reply to each one that has an `Idempotency-Key` is kept for a day. One account can fill half of the
-  server's memory that way, and a few times as much disk. A rate limit on moves would slow that.
+  reply to each one that has an `Idempotency-Key` is kept for a day. One account can take about 2 GB
+  of memory that way, or half of a smaller server's, and a few times as much disk. A rate limit on
+  moves would slow that.
 
 ## Rules that must always hold
 1. A candidate accepts at most one offer, and a hire is never undone.
