@@ -2,29 +2,11 @@
 
 ## Open questions
 SPEC.md is a brief, so these were decided without the owner.
-- **Is a team one person?** Here it is: one account runs one company.
-- **Are the three weeks real?** They're 21 days of play. A day lasts 24 hours unless the host picks a
-  shorter one, and ends early once every team is ready, so that a class can play in one sitting.
-- **What does a company "prefer"?** The candidate's true fit for its needs, and not what its notes
-  said. It would rather leave an opening empty than hire someone at or below its bar.
-- **Can an offer be withdrawn?** Not once the candidate has seen it. Otherwise a long deadline would
-  cost nothing. Offers have no salary, since the brief names none.
-- **How much may a night give away?** Rule 7 is about what's shown, and a team can still draw
-  conclusions from its own notes and answers. A note's `cares_about` is always true, and
-  `not_interested` says that she prefers her old job. `prefers_another_offer` says that some rival
-  has made her an offer. With two teams she has then taken it, which is public. With more it may
-  still be open. Hiding the reason wouldn't hide much from a team whose note said that she was keen.
-- **Is someone with a season's id an outsider?** Yes, until they join. But a refused join tells them
-  that the season exists, and that it's full or has started. The other choice is a 404, which would
-  leave a latecomer thinking that the invitation was wrong.
 - **Is a company whose recruiter left still hiring?** Candidates think so, and may let another
   team's offer run out while they wait for it. They could instead count it as full.
 - **Can a note mislead if its advice was right?** Here it can: one that said 68, "I'd be glad to work
   with her", of someone whose fit is 80 counts as talking her down. The other choice is to count
   only a note that put her on the wrong side of the bar.
-- **Is a 64-bit seed enough?** A guess at it can be checked against the public names, and the right
-  one gives every secret. Trying them all would take one core thousands of years, but the generator
-  isn't made for secrets, so there may be a shortcut. A prize game should use a cryptographic one.
 - **Is everyone who can sign up trusted not to flood it?** Nothing limits the rate of moves, and the
   reply to each one that has an `Idempotency-Key` is kept for a day. One account can take about 2 GB
   of memory that way, or half of a smaller server's, and a few times as much disk. A rate limit on
@@ -41,8 +23,16 @@ SPEC.md is a brief, so these were decided without the owner.
    rival's interviews and open offers. People outside a season see nothing of it.
 
 ## Other rules
-- The host sees no more than a team does, and nobody can choose or see a season's seed.
-- Whoever has a season's id may join it before it starts. The host can't remove a team.
+- One account runs one team.
+- A season is 21 days of play, whose length the host picks.
+- A company prefers by true fit, and never anyone at or below its bar.
+- Offers have no salary, and can't be withdrawn once she has seen them.
+- She may say that she prefers another offer, but never whose. Rule 7 is about what's shown, and a
+  team may draw conclusions from its own notes and answers.
+- The host sees no more than a team does, and nobody can choose or see a season's seed. It has 64
+  bits, which is enough for training.
+- The id is the invitation. Whoever has it may join before the start, and may be told that the season
+  is full or has started. The host can't remove a team.
 - If the host leaves before the start, the season is called off. After the start it lasts until its
   last member leaves. A team whose recruiter left keeps its hires and offers, and counts as ready.
   So if every recruiter leaves, the remaining nights pass at once, and the host gets the review.

@@ -5,6 +5,9 @@ days, from one pool of candidates. By day they book interviews and make offers. 
 come back, and candidates hold, accept or decline. The final review tells the truth: whom each team
 missed, which interviewers misled it, and who would both have preferred each other.
 
+The game is for training, and isn't meant for prizes. All of a season's secrets come from one 64-bit
+seed, by a generator that isn't made to resist an attack.
+
 ## Running it
 
     stet build
