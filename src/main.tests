@@ -332,11 +332,20 @@ fn game_in(world: Int) -> Game {
   Game.with_cast(1, cast)
 }
 
+// Her last night is 15, and she likes Bo's company best, then Cy's, then Ann's.
+fn game_with_one_candidate() -> Game {
+  her = samples.candidate([10, 30, 20], settles_on: 15, leaves_on: 15)
+  Game.with_cast(0, samples.with_candidates([her]))
+}
+
+const one_candidate = 2
+
 const rig_route = "POST /seasons/:id/rig/:world"
 
 fn rig(caller: http.SignedIn<Text>, request: http.Request, id: Str, world: Int) -> http.Response {
   database.write(request, caller, (state, tx) => {
-    _ = state.change_season(tx, id, season => seasons.rig(edit season, game_in(world)))
+    game = if world == one_candidate { game_with_one_candidate() } else { game_in(world) }
+    _ = state.change_season(tx, id, season => seasons.rig(edit season, game))
     http.text(200, "world {world}")
   })
 }
@@ -370,13 +379,13 @@ fn with_rigged_server(scenario: fn()) {
 // A season of three teams, whose host has none.
 data Class { season: Text, host: TestClient, teams: List<TestClient>, stranger: TestClient }
 
-fn start_class() -> Class {
+fn start_class(world: Int = 0) -> Class {
   host = sign_up("host")
   teams = ["ann", "bo", "cy"].map(name => sign_up(name))
   season = host_season(host, `{"title":"Spring","openings":1}`)
   for team in teams { expect team.post("{season}/teams", "").status() == 201 }
   expect host.post("{season}/start", "").status() == 200
-  expect host.post("{season}/rig/0", "").status() == 200
+  expect host.post("{season}/rig/{world}", "").status() == 200
   Class { season, host, teams, stranger: sign_up("stranger") }
 }
 
@@ -478,6 +487,83 @@ test "after the last night, every member is sent the same review, and a stranger
       == `{"team":2,"company":"Cog","candidate":0,"name":"Ada","true_fit":70,"hired_by":"Bobbin"}`
     expect class.teams.all(team => team.get("{season}/review").body == review.body)
     expect class.stranger.get("{season}/review").status() == 404
+  })
+}
+
+test "once her only rival has left, each of a team's offers is accepted or isn't wanted"
+    with scenarios {
+  with_server(() => {
+    (ann, bo) = (sign_up("ann"), sign_up("bo"))
+    for _ in 0..5 {
+      season = start_season([ann, bo], `{"title":"Spring","openings":4}`)
+      for her in 0..4 {
+        expect interview(ann, season, her, interviewer: her).status() == 200
+      }
+
+      expect bo.delete("{season}/me").status() == 204
+      expect ready(ann, season, 1).int_at("day") == 2
+      for her, deadline in [2, 21, 2, 21] {
+        expect offer(ann, season, her, deadline).status() == 200
+      }
+
+      expect ready(ann, season, 2).int_at("day") == 3
+
+      desk = ann.get("{season}/desk")
+      for at in 0..4 {
+        status = desk.text_at("offers.{at}.status")
+        expect status == "accepted"
+          or (status == "declined" and desk.text_at("offers.{at}.reason") == "not_interested")
+      }
+    }
+  })
+}
+
+// It's day 3, every team has a note on the one candidate, and Ann has made her an offer.
+fn class_with_anns_offer() -> Class {
+  class = start_class(one_candidate)
+  for team in class.teams { expect interview(team, class.season, 0).status() == 200 }
+  class.pass_nights(1, 2)
+  expect offer(class.teams[0], class.season, 0, 10).status() == 200
+  class
+}
+
+fn Class.anns_offer(self, field: Str = "status") -> Text {
+  @teams[0].get("{@season}/desk").text_at("offers.0.{field}")
+}
+
+test "she holds an offer until the last company that she'd like more has lost its recruiter"
+    with scenarios {
+  with_rigged_server(() => {
+    class = class_with_anns_offer()
+    (season, ann, bo, cy) = (class.season, class.teams[0], class.teams[1], class.teams[2])
+    class.pass_nights(3, 3)
+    expect class.anns_offer() == "held"
+
+    expect bo.delete("{season}/me").status() == 204
+    for team in [ann, cy] { expect ready(team, season, 4).status() == 200 }
+    expect class.anns_offer() == "held"
+
+    expect ready(ann, season, 5).int_at("day") == 5
+    expect cy.delete("/me").status() == 204
+    expect becomes_true(1m, () => ann.get(season).int_at("day") == 6)
+    expect class.anns_offer() == "accepted"
+  })
+}
+
+test "she can still take the offer of a company whose recruiter has left" with scenarios {
+  with_rigged_server(() => {
+    class = class_with_anns_offer()
+    (season, ann, bo, cy) = (class.season, class.teams[0], class.teams[1], class.teams[2])
+    expect offer(bo, season, 0, 10).status() == 200
+    expect bo.delete("{season}/me").status() == 204
+    for team in [ann, cy] { expect ready(team, season, 3).status() == 200 }
+    expect class.anns_offer("reason") == "prefers_another_offer"
+    expect ann.get("{season}/candidates").text_at("candidates.0.hired_by") == "Bobbin"
+
+    for team in [ann, cy] { expect team.delete("{season}/me").status() == 204 }
+    review = class.host.get("{season}/review")
+    expect review.text_at("teams.0.company") == "Bobbin"
+    expect review.text_at("teams.0.hired.0.name") == "Ada"
   })
 }
 
