@@ -34,6 +34,9 @@ pub type Season {
     if (old self).waits_rightly() { @waits_rightly() }
   }
 
+  // No candidate waits for a company whose recruiter has left.
+  claim every method { @has_hope_for_each_wait(old self) }
+
 pub Season is store.Row
 pub Season is Equal
 
@@ -184,5 +187,23 @@ spec fn Season.waits_rightly(self) -> Bool {
   } else {
     @night_falls_at is none
       or any team in @teams { team.recruiter is not none and not team.is_ready }
+  }
+}
+
+// If a night has passed since `earlier`, whoever then held an offer or let it run out could still
+// get one that she'd like more, from a company that has a recruiter and wasn't full at dusk.
+spec fn Season.has_hope_for_each_wait(self, earlier: Season) -> Bool {
+  dusk = earlier.game?.market else return true
+  dawn = @game?.market else return true
+  dawn.nights == dusk.nights or every at, offer in dawn.offers {
+    if offer.status is :held | :declined(:waiting_for_better)
+        and dusk.offers.get(at)?.status is not some(:declined(_)) {
+      appeal = dawn.cast.candidates[offer.candidate].appeal
+      any seat, company in dawn.cast.companies {
+        appeal[seat] > appeal[offer.company]
+          and @teams[seat].recruiter is not none
+          and dusk.hires(seat).size < company.openings
+      }
+    }
   }
 }
