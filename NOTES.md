@@ -2,8 +2,6 @@
 
 ## Open questions
 SPEC.md is a brief, so these were decided without the owner.
-- **Is a company whose recruiter left still hiring?** Candidates think so, and may let another
-  team's offer run out while they wait for it. They could instead count it as full.
 - **Can a note mislead if its advice was right?** Here it can: one that said 68, "I'd be glad to work
   with her", of someone whose fit is 80 counts as talking her down. The other choice is to count
   only a note that put her on the wrong side of the bar.
@@ -13,14 +11,15 @@ SPEC.md is a brief, so these were decided without the owner.
   moves would slow that.
 
 ## Rules that must always hold
-1. A candidate accepts at most one offer, and a hire is never undone.
-2. A candidate never takes an offer that she likes less than another in her hand.
+1. Whoever leaves, a candidate accepts at most one offer, and a hire is never undone.
+2. Whoever leaves, she never takes an offer that she likes less than another in her hand.
 3. No company has more live offers and hires than openings.
 4. Every missed match in the review is one that both sides would prefer, and none is left out.
 5. No offer is still open after its deadline.
 6. No team spends more interview hours than it has.
 7. Until the season is over, nobody is shown the truth about a candidate or an interviewer, or a
    rival's interviews and open offers. People outside a season see nothing of it.
+8. No candidate holds or declines an offer in order to wait for a company whose recruiter has left.
 
 ## Other rules
 - One account runs one team.
@@ -34,8 +33,9 @@ SPEC.md is a brief, so these were decided without the owner.
 - The id is the invitation. Whoever has it may join before the start, and may be told that the season
   is full or has started. The host can't remove a team.
 - If the host leaves before the start, the season is called off. After the start it lasts until its
-  last member leaves. A team whose recruiter left keeps its hires and offers, and counts as ready.
-  So if every recruiter leaves, the remaining nights pass at once, and the host gets the review.
+  last member leaves. A team whose recruiter left keeps its hires, its live offers run their course,
+  and it counts as ready. So if every recruiter leaves, the remaining nights pass at once, and the
+  host gets the review, which treats such a team like any other.
 - A team that is ready can still move until night falls, but can't take its readiness back.
 - A move counts for whichever day it is when the server saves it.
 - Each day is timed from the night before, so an outage ends at most one day.

@@ -49,6 +49,8 @@ api $season/review
   own last night she takes what she holds, or walks away. So a short deadline may lose her, and a
   long one gives your rivals time. Notes hint at her interest and her last night, and she favors
   companies with the perk that she `cares_about`.
+- **Still hiring.** A company is hiring until its hires fill its openings, or its recruiter leaves the
+  season or deletes their account. That counts from the next night, even one that the leaving brings on.
 - **Nights** fall when the day's time is up, or as soon as every team is ready. New candidates
   arrive until day 12.
 
@@ -82,6 +84,8 @@ repeats an `Idempotency-Key` header isn't made twice.
 - A candidate accepts at most one offer. It's never one that she likes less than another in her hand
   that night, or than her old job.
 - After a night she has answered every offer, and holds at most one: the best that she had.
+- She holds an offer, or declines it as `waiting_for_better`, only if a company that she'd like more
+  wasn't full at dusk, and still has its recruiter in the season.
 - No route or job undoes a hire, for as long as its season is kept.
 - No company has more live offers and hires than openings.
 - No offer is still open after the night of its deadline.
@@ -121,8 +125,8 @@ only tested. The store is trusted to read back what it saved.
 it), and nobody is in more than 100 seasons.
 
 **Only tested:**
-- Whether a candidate holds her best offer, accepts it or gambles. A night on which she turned
-  everyone down would meet the proofs above.
+- That a candidate does hold her best offer, accept it or gamble when she should. A night on which she
+  told everyone `not_interested` would meet the proofs above.
 - That night falls on time, and no sooner than it should.
 - Inventing the cast, what the notes say, and which reason a refusal gives.
 - That the desk, the candidate list and the season's page show the right values.

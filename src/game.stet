@@ -106,7 +106,8 @@ pub fn Game.play(edit self, company: Seat, move: Move) {
   }
 }
 
-pub fn Game.pass_night(edit self) {
+// `gone` lists the companies whose recruiters have left.
+pub fn Game.pass_night(edit self, gone: [Seat] = []) {
   claim fails == (old @market.nights == 21)
   claim if succeeds { @market.nights == old @market.nights + 1 }
 
@@ -122,14 +123,21 @@ pub fn Game.pass_night(edit self) {
     })
   }
 
-  @market.pass_night()
+  @market.pass_night(gone)
 }
 
 // Passes all the nights that are left.
-pub fn Game.play_out(edit self) fails nothing {
+pub fn Game.play_out(edit self, gone: [Seat]) fails nothing {
   claim @market.nights == 21
 
   while not @market.is_over() {
-    @pass_night() catch _ { panic("an unfinished season has a night to come") }
+    invariant @market.cast == old @market.cast and @market.offers.size == (old @market).offers.size
+    invariant if every seat in 0..@schedules.size { gone.has(seat) } {
+      every at, offer in @market.offers {
+        if offer.status is :declined(:waiting_for_better) { offer == (old @market).offers[at] }
+      }
+    }
+
+    @pass_night(gone) catch _ { panic("an unfinished season has a night to come") }
   }
 }

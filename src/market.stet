@@ -190,8 +190,9 @@ pub fn Market.take_back_offer(edit self, company: Seat, candidate: Size) {
 }
 
 // Every candidate answers the offers in her hand. They all answer at once, from the market as it
-// was at dusk, so their order makes no difference.
-pub fn Market.pass_night(edit self) {
+// was at dusk, so their order makes no difference. `gone` lists the companies whose recruiters
+// have left.
+pub fn Market.pass_night(edit self, gone: [Seat] = []) {
   claim fails == (old @nights == season_days)
   claim if succeeds { @nights == old @nights + 1 }
   claim @cast == old @cast and @offers.size == (old @offers).size
@@ -243,11 +244,26 @@ pub fn Market.pass_night(edit self) {
     }
   }
 
+  // She waits only for a company that she'd like more, and that's still hiring.
+  claim if succeeds {
+    every at, offer in old @offers {
+      if offer.status is :sent | :held
+          and @offers[at].status is :held | :declined(:waiting_for_better) {
+        appeal = @cast.candidates[offer.candidate].appeal
+        any seat, company in @cast.companies {
+          appeal[seat] > appeal[offer.company]
+            and not gone.has(seat)
+            and (old self).hires(seat).size < company.openings
+        }
+      }
+    }
+  }
+
   tonight = @today()
   answered = List.filled_by(@offers.size, at => {
     offer = @offers[at]
     if not offer.is_live() { return offer }
-    status = @answer(at, tonight)
+    status = @answer(at, tonight, gone)
     Offer { ..offer, status, closed_on: if status is :held { none } else { tonight } }
   })
 
@@ -256,13 +272,13 @@ pub fn Market.pass_night(edit self) {
 }
 
 // Her answer to a live offer.
-fn Market.answer(self, at: Size, tonight: Day) -> Status {
+fn Market.answer(self, at: Size, tonight: Day, gone: [Seat]) -> Status {
   offer = @offers[at]
   if @appeal(offer) <= 0 { return :declined(:not_interested) }
   if not @is_favorite(at) { return :declined(:prefers_another_offer) }
 
   person = @cast.candidates[offer.candidate]
-  if tonight >= person.leaves_on or not @could_do_better(offer) { return :accepted }
+  if tonight >= person.leaves_on or not @could_do_better(offer, gone) { return :accepted }
   if tonight < offer.deadline { return :held }
 
   // She doesn't gamble away an offer that she has turned others down for.
@@ -286,10 +302,12 @@ fn Market.is_favorite(self, at: Size) -> Bool {
 }
 
 // Whether a company that she'd like more is still hiring. Hires are public, but offers aren't.
-fn Market.could_do_better(self, offer: Offer) -> Bool {
+fn Market.could_do_better(self, offer: Offer, gone: [Seat]) -> Bool {
   appeal = @cast.candidates[offer.candidate].appeal
   any seat, company in @cast.companies {
-    appeal[seat] > appeal[offer.company] and @hires(seat).size < company.openings
+    appeal[seat] > appeal[offer.company]
+      and not gone.has(seat)
+      and @hires(seat).size < company.openings
   }
 }
 

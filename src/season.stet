@@ -157,13 +157,24 @@ pub fn Season.end_day(edit self, now: Moment) {
   require @night_falls_at is not none
 
   dusk = now + @day_length()
+  gone = @empty_seats()
   edit game = @game else panic("only a started season has a night to come")
-  game.pass_night() catch _ { panic("a finished season has no night to come") }
+  game.pass_night(gone) catch _ { panic("a finished season has no night to come") }
   for edit team in @teams { team.is_ready = false }
 
   // Once every recruiter has left, each new day finds all the teams ready.
-  if @teams.all(team => team.counts_as_ready()) { game.play_out() }
+  if @teams.all(team => team.counts_as_ready()) { game.play_out(gone) }
   @night_falls_at = if game.market.is_over() { none } else { dusk }
+}
+
+// The teams whose recruiters have left.
+fn Season.empty_seats(self) -> List<Seat> {
+  var seats = List<Seat>()
+  for seat, team in @teams {
+    if team.recruiter is none { seats.push(seat) }
+  }
+
+  seats
 }
 
 fn Season.day_length(self) -> Duration { 1m * @settings.day_minutes }
