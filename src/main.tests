@@ -567,6 +567,21 @@ test "she can still take the offer of a company whose recruiter has left" with s
   })
 }
 
+test "she doesn't wait for a company on a night that falls just after its account was deleted"
+    with scenarios {
+  with_rigged_server(() => {
+    class = class_with_anns_offer()
+    (season, ann, bo, cy) = (class.season, class.teams[0], class.teams[1], class.teams[2])
+    for team in [bo, cy] { expect ready(team, season, 3).status() == 200 }
+    simulate(only: [], () => {
+      expect tasks.map_index(2, i => class.teams[1 + i].delete("/me").status()) == [204, 204]
+      expect ready(ann, season, 3).int_at("day") == 4
+    })
+
+    expect class.anns_offer() == "accepted"
+  })
+}
+
 // The next two tests find each route by themselves, starting from this set-up.
 fn set_up_customer(name: Str) -> Customer {
   (owner, spare) = (sign_up(name), log_in(name))
