@@ -582,6 +582,23 @@ test "she doesn't wait for a company on a night that falls just after its accoun
   })
 }
 
+test "whatever fails, nobody is still in a season once told that their account is deleted"
+    with scenarios {
+  with_server(() => {
+    (ann, leavers) = (sign_up("ann"), [sign_up("bo"), sign_up("cy")])
+    seasons_played = List.filled_by(2, _ => start_season([ann] + leavers))
+    simulate(() => {
+      _ = tasks.map_index(2, i => {
+        if leavers[i].delete("/me").end is not :status(204) { return }
+        for season in seasons_played {
+          shown = ann.get(season)
+          if shown.end is :status(200) { expect not shown.contains(json.quote(leavers[i].name)) }
+        }
+      })
+    })
+  })
+}
+
 // The next two tests find each route by themselves, starting from this set-up.
 fn set_up_customer(name: Str) -> Customer {
   (owner, spare) = (sign_up(name), log_in(name))
