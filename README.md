@@ -128,6 +128,7 @@ it), and nobody is in more than 100 seasons.
 - That a candidate does hold her best offer, accept it or gamble when she should. A night on which she
   told everyone `not_interested` would meet the proofs above.
 - That night falls on time, and no sooner than it should.
+- That deleting an account takes its recruiter out of every season at once.
 - Inventing the cast, what the notes say, and which reason a refusal gives.
 - That the desk, the candidate list and the season's page show the right values.
 - The rest of the review: the interviewers and the notes that misled, `notes_said`, `why`, a hire's

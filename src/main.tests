@@ -4,8 +4,8 @@ import tasks
 import server/access_test { Customer }
 import server/request_search
 import server/scenarios {
-  Reply, TestClient, anonymous, as_user, becomes_true, day, kill, power_loss, start, stored_rows,
-  wait,
+  Reply, TestClient, anonymous, as_user, becomes_true, day, kill, power_loss, set_disk_fault, start,
+  stored_rows, wait,
 }
 import server/two_worlds
 import server/verbs { Verbs }
@@ -545,7 +545,7 @@ test "she holds an offer until the last company that she'd like more has lost it
 
     expect ready(ann, season, 5).int_at("day") == 5
     expect cy.delete("/me").status() == 204
-    expect becomes_true(1m, () => ann.get(season).int_at("day") == 6)
+    expect ann.get(season).int_at("day") == 6
     expect class.anns_offer() == "accepted"
   })
 }

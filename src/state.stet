@@ -98,7 +98,7 @@ fn State.end_day(edit self, edit tx: Tx, id: Str) {
   }
 }
 
-// The library calls this as the member who deleted their account.
+// This is called as the member who is deleting their account.
 pub fn State.remove_member(edit self, edit tx: Tx, _member_id: Str) {
   State { seasons: _ } = self  // A new table won't compile until it's listed here.
   for id in @seasons.all_with_key(it => it.member, tx.user_id).keys() {
