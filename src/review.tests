@@ -1,4 +1,6 @@
+import ./cast { Score }
 import ./desk
+import ./game as games
 import ./samples { candidate, with_candidates }
 
 // The interviewers of a sample company.
@@ -74,6 +76,36 @@ test "a note has to be 10 points off to mislead" {
 // The day and the effect of each note that misled the first team.
 fn misled(review: Review) -> List<(Int, Effect)> {
   team(review, 0).interviewers.flat_map(each => each.misled.map(note => (note.day, note.effect)))
+}
+
+// What the review blames the first team's notes for. Each pair is what a note said, and her true
+// fit. The team passes over the first group and hires the second, and never meets someone whose fit
+// is 90.
+fn blame_for(passed_over: [(Int, Score)], hired: [(Int, Score)]) -> List<(Int, Int, Effect)> {
+  met = passed_over + hired
+  people = met.map(((_, fit)) => candidate([30], fit)) + [candidate([30], fit: 90)]
+  var game = Game.with_cast(1, with_candidates(people, openings: 5))
+  for her in 0..met.size { game.play(0, :interview(her, her / 2, 1)) }
+  games.dictate_notes(edit game, 0, met.map(((said, _)) => said))
+  game.pass_night()
+  for her in passed_over.size..met.size { game.play(0, :offer(her, 2)) }
+
+  first = team(finish(edit game), 0)
+  expect first.hired.size == hired.size and first.missed.size == passed_over.size + 1
+  first.interviewers.flat_map(
+    one => one.misled.map(note => (note.said, note.true_fit, note.effect))
+  )
+}
+
+test "a note misleads only if it put her on the wrong side of the bar" {
+  blamed = blame_for(passed_over: [(68, 80), (51, 80), (45, 54), (50, 60)], hired: [
+    (60, 50),
+    (51, 41),
+    (80, 51),
+    (50, 30),
+  ])
+
+  expect blamed == [(50, 60, :talked_down), (60, 50, :talked_up), (51, 41, :talked_up)]
 }
 
 test "a high note on someone above the bar misleads only if a better candidate was missed" {

@@ -49,7 +49,7 @@ pub fn candidate(
 }
 
 const company_names: List<Text> = ["Anvil", "Bobbin", "Cog"]
-const candidate_names: List<Text> = ["Ada", "Bea", "Cat", "Dee"]
+const candidate_names: List<Text> = ["Ada", "Bea", "Cat", "Dee", "Eve", "Flo", "Gia", "Hua", "Ida"]
 
 // Three companies, with as many openings each. Everyone gets a different name, so that a reply that
 // names the wrong one is noticed.

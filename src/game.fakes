@@ -1,0 +1,12 @@
+import ./cast { Seat, by_skill }
+import ./interviews { Note }
+
+// Gives today's interviews notes whose fit the test has chosen, by candidate.
+pub fn dictate_notes(edit game: Game, seat: Seat, fits: [Int]) {
+  game.schedules[seat].write_notes(interview => Note {
+    scores: by_skill(_ => fits[interview.candidate]),
+    interest: :keen,
+    cares_about: :stability,
+    decides_by: 21,
+  })
+}
