@@ -103,7 +103,8 @@ spec fn are_ranked(teams: [TeamReview], market: Market) -> Bool {
   }
 }
 
-// It has the team's real hires and score, and all whom it missed and nobody else.
+// It has the team's real hires and score, and all whom it missed and nobody else. It blames no note
+// whose advice was right.
 spec fn TeamReview.is_true_of(self, market: Market) -> Bool {
   company = market.cast.companies.get(@team) else return false
   people = market.cast.candidates
@@ -119,6 +120,22 @@ spec fn TeamReview.is_true_of(self, market: Market) -> Bool {
     and @hired.map(one => one.candidate) == hires.map(hire => Int(hire.candidate))
     and is_complete
     and every one in @missed { one.is_true_of(market, @team) }
+    and every one in @interviewers {
+      every note in one.misled { note.gave_wrong_advice(market, @team) }
+    }
+}
+
+// The note and the truth about her are on opposite sides of the bar, in the direction that's shown.
+spec fn MisleadingNote.gave_wrong_advice(self, market: Market, seat: Seat) -> Bool {
+  company = market.cast.companies.get(seat) else return false
+  is_real = any person in market.cast.candidates {
+    @name == person.name and @true_fit == company.fit(person.skills)
+  }
+
+  is_real and match @effect {
+    :talked_up => @true_fit <= 50 < @said
+    :talked_down => @said <= 50 < @true_fit
+  }
 }
 
 spec fn Missed.is_true_of(self, market: Market, seat: Seat) -> Bool {

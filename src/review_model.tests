@@ -93,7 +93,7 @@ fn plain_team(game: Game, chances: LastChances, seat: Seat) -> TeamReview {
     company: game.market.cast.companies[seat].name,
     score: staff(game, seat).sum(her => truth(game, seat, her) - 50),
     hired: staff(game, seat).map(her => appraisal(game, seat, her)),
-    interviewers: List.filled_by(4, at => plain_interviewer(game, chances, seat, at, missed)),
+    interviewers: List.filled_by(4, at => plain_interviewer(game, chances, seat, at)),
     missed,
   }
 }
@@ -103,7 +103,6 @@ fn plain_interviewer(
   chances: LastChances,
   seat: Seat,
   at: Panelist,
-  missed: [Missed],
 ) -> InterviewerReview {
   var notes = 0, misled = List<MisleadingNote>()
   for interview in game.schedules[seat].interviews {
@@ -113,11 +112,14 @@ fn plain_interviewer(
     note = interview.note else panic("every note is back by the end")
     (said, true_fit) = (weigh(game, seat, note.scores), truth(game, seat, her))
     offers = offers_to(game, seat, her)
-    is_poor = true_fit <= 50 or missed.any(other => other.who.value.true_fit > true_fit)
     had_chance = chances.get((seat, her)) is some(last) and last > day
-    effect: Effect = if said >= true_fit + 10 and is_poor and offers.any(one => one.made_on > day) {
+    effect: Effect = if said >= true_fit + 10
+        and said > 50
+        and true_fit <= 50
+        and offers.any(one => one.made_on > day) {
       :talked_up
     } else if said <= true_fit - 10
+        and said <= 50
         and is_missed(game, seat, her)
         and offers.is_empty()
         and had_chance {
