@@ -2,9 +2,6 @@
 
 ## Open questions
 SPEC.md is a brief, so these were decided without the owner.
-- **Can a note mislead if its advice was right?** Here it can: one that said 68, "I'd be glad to work
-  with her", of someone whose fit is 80 counts as talking her down. The other choice is to count
-  only a note that put her on the wrong side of the bar.
 - **Is everyone who can sign up trusted not to flood it?** Nothing limits the rate of moves, and the
   reply to each one that has an `Idempotency-Key` is kept for a day. One account can take about 2 GB
   of memory that way, or half of a smaller server's, and a few times as much disk. A rate limit on
@@ -20,6 +17,7 @@ SPEC.md is a brief, so these were decided without the owner.
 7. Until the season is over, nobody is shown the truth about a candidate or an interviewer, or a
    rival's interviews and open offers. People outside a season see nothing of it.
 8. No candidate holds or declines an offer in order to wait for a company whose recruiter has left.
+9. The review never blames a note that put her on the right side of the bar.
 
 ## Other rules
 - One account runs one team.
@@ -44,9 +42,9 @@ SPEC.md is a brief, so these were decided without the owner.
 - Of two offers that a candidate likes equally, she keeps the earlier.
 - In the review, a team *missed* anyone above its bar whom it would rather have than an empty opening
   or one of its hires, whether or not she'd have come. A tie on either side isn't a missed match.
-- A note *misled* its team if its fit was 10 or more too high and an offer followed, to someone at or
-  below the bar or worse than a candidate it missed. So did one that was 10 or more too low, on
-  someone it missed and made no offer, if on a later day she was still looking and it had a free
-  opening. For an answer that was saved without its night, the review assumes that a decline came at
-  once, and a hire as late as it could.
+- A note *misled* its team only if its fit was 10 or more off. It `talked_up` if it was above 50, her
+  true fit is 50 or less, and an offer followed. It `talked_down` if it was 50 or less, on someone the
+  team missed and made no offer, and on a later day she was still looking and it had a free opening.
+  That goes for finished seasons too. For an answer that was saved without its night, the review
+  assumes that a decline came at once, and a hire as late as it could.
 - Teams with the same score are listed in the order they joined.

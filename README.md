@@ -103,6 +103,8 @@ repeats an `Idempotency-Key` header isn't made twice.
   prefers someone at or below its bar, even to a worse hire.
 - Each team's `missed` list has everyone whom it missed and nobody else, and says truly whether she'd
   have come. There and in the missed matches, her name, her true fit and who hired her are right.
+- Each note that it blames is shown on one side of the bar, with her true fit on the other: above 50
+  for `talked_up`, and 50 or less for `talked_down`.
 - Each team is listed once, in order of score, with its real score and its hires' numbers.
 
 **Proved about secrets,** on every day, for a team, a host with no team and an outsider.
@@ -131,10 +133,10 @@ it), and nobody is in more than 100 seasons.
 - That deleting an account takes its recruiter out of every season at once.
 - Inventing the cast, what the notes say, and which reason a refusal gives.
 - That the desk, the candidate list and the season's page show the right values.
-- The rest of the review: the interviewers and the notes that misled, `notes_said`, `why`, a hire's
-  name and fit, and the order of the other lists and that they have no repeats. The whole review is
-  compared with a plain one (src/review_model.tests) on random seasons, and no note in it may be
-  one that its team couldn't have acted on.
+- The rest of the review: the interviewers, which of the wrong notes are blamed and that they're quoted
+  rightly, `notes_said`, `why`, a hire's name and fit, and the order of the other lists and that they
+  have no repeats. The whole review is compared with a plain one (src/review_model.tests) on random
+  seasons, and no note in it may be one that its team couldn't have acted on.
 - That candidates stay hidden until they arrive, that a team's interviews change nothing for its
   rivals at night, and that the other routes keep the secrets. Two tests play all 21 days through
   the routes in two worlds with different secrets, and compare what a rival, the host and a stranger

@@ -238,7 +238,6 @@ fn of_interviewer(game: Game, seat: Seat, at: Panelist, missed: [Size]) -> Inter
     outcome = Outcome {
       got_offer: last_offer(market, seat, candidate) is some(offer)
         and offer.made_on > interview.day,
-      was_poor_choice: truth <= bar or missed.any(other => true_fit(market, seat, other) > truth),
       was_passed_over: missed.has(candidate)
         and last_offer(market, seat, candidate) is none
         and hindsight.had_chance_after(market, seat, candidate, interview.day),
@@ -250,7 +249,7 @@ fn of_interviewer(game: Game, seat: Seat, at: Panelist, missed: [Size]) -> Inter
       name,
       said,
       true_fit: truth,
-      effect: try effect(said - truth, outcome),
+      effect: try effect(said, truth, outcome),
     }
   })
 
@@ -266,16 +265,15 @@ fn of_interviewer(game: Game, seat: Seat, at: Panelist, missed: [Size]) -> Inter
 
 // What became of a candidate after a note on her. A team can only pass over someone whom it could
 // still have made an offer.
-data Outcome { got_offer: Bool, was_poor_choice: Bool, was_passed_over: Bool }
+data Outcome { got_offer: Bool, was_passed_over: Bool }
 
 const misleading_error = 10
 
-// A note misled its team if it was well off, and the team then went wrong in the same direction.
-fn effect(error: Int, outcome: Outcome) -> Effect? {
-  if error >= misleading_error and outcome.got_offer and outcome.was_poor_choice {
-    return :talked_up
-  }
-
-  if error <= -misleading_error and outcome.was_passed_over { return :talked_down }
+// A note misled its team if it was well off, it put her on the wrong side of the bar, and the team
+// then followed its advice.
+fn effect(said: Int, truth: Int, outcome: Outcome) -> Effect? {
+  if (said - truth).abs() < misleading_error { return none }
+  if truth <= bar < said and outcome.got_offer { return :talked_up }
+  if said <= bar < truth and outcome.was_passed_over { return :talked_down }
   none
 }

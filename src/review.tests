@@ -27,7 +27,7 @@ test "there's no review until the last night has passed" {
 test "a soft interviewer talks up a bad hire, and a harsh one talks down a good candidate" (
   seed: u64,
 ) {
-  people = [candidate([30, 20, 10], fit: 40), candidate([30, 20, 10], fit: 75)]
+  people = [candidate([30, 20, 10], fit: 40), candidate([30, 20, 10], fit: 60)]
   var game = Game.with_cast(seed, with_candidates(people))
   game.play(0, :interview(0, soft, 2))
   game.play(0, :interview(1, harsh, 2))
@@ -38,10 +38,10 @@ test "a soft interviewer talks up a bad hire, and a harsh one talks down a good 
   game.play(1, :offer(1, 5))
   review = finish(edit game)
 
-  expect review.teams.map(each => (each.team, each.score)) == [(1, 25), (2, 0), (0, -10)]
+  expect review.teams.map(each => (each.team, each.score)) == [(1, 10), (2, 0), (0, -10)]
   effects =
     team(review, 0).interviewers.map(each => each.misled.map(note => (note.true_fit, note.effect)))
-  expect effects == [[], [(75, :talked_down)], [(40, :talked_up)], []]
+  expect effects == [[], [(60, :talked_down)], [(40, :talked_up)], []]
   for seat in [1, 2] {
     expect team(review, seat).interviewers.all(each => each.misled.is_empty())
   }
@@ -50,7 +50,7 @@ test "a soft interviewer talks up a bad hire, and a harsh one talks down a good 
   expect team(review, 2).missed.map(each => (each.why, each.would_have_come))
     == [(:never_interviewed, false)]
   expect review.missed_matches.map(each => (each.team, each.candidate, each.true_fit))
-    == [(0, 1, 75)]
+    == [(0, 1, 60)]
 }
 
 test "the review says why each offer was declined" {
@@ -67,10 +67,10 @@ test "the review says why each offer was declined" {
 }
 
 test "a note has to be 10 points off to mislead" {
-  wrong = Outcome { got_offer: true, was_poor_choice: true, was_passed_over: true }
-  expect [-10, -9, 9, 10].map(error => effect(error, wrong))
+  wrong = Outcome { got_offer: true, was_passed_over: true }
+  expect [(45, 55), (46, 55), (54, 45), (55, 45)].map(((said, truth)) => effect(said, truth, wrong))
     == [some(:talked_down), none, none, some(:talked_up)]
-  expect effect(30, Outcome { ..wrong, was_poor_choice: false }) is none
+  expect effect(90, 60, wrong) is none
 }
 
 // The day and the effect of each note that misled the first team.
@@ -108,14 +108,14 @@ test "a note misleads only if it put her on the wrong side of the bar" {
   expect blamed == [(50, 60, :talked_down), (60, 50, :talked_up), (51, 41, :talked_up)]
 }
 
-test "a high note on someone above the bar misleads only if a better candidate was missed" {
+test "a high note on someone above the bar doesn't mislead, even if a better one was missed" {
   other_fit = each(60, 61)
   people = [candidate([30], fit: 60), candidate([30], fit: other_fit)]
   var game = Game.with_cast(1, with_candidates(people, openings: 2))
   game.play(0, :interview(0, soft, 2))
   game.pass_night()
   game.play(0, :offer(0, 5))
-  expect misled(finish(edit game)) == if other_fit == 61 { [(1, :talked_up)] } else { [] }
+  expect misled(finish(edit game)) == []
 }
 
 test "a high note doesn't mislead if it came after the team's last offer to her" {
@@ -132,7 +132,7 @@ test "a high note doesn't mislead if it came after the team's last offer to her"
 
 test "a low note doesn't mislead if the team made her an offer, before it or after it" {
   offering_team = each(0, 1)
-  var game = Game.with_cast(1, with_candidates([candidate([0, 0], fit: 75)]))
+  var game = Game.with_cast(1, with_candidates([candidate([0, 0], fit: 60)]))
   game.play(1, :interview(0, harsh, 2))
   for day in 1..=2 {
     game.play(0, :interview(0, harsh, 2))
@@ -146,7 +146,7 @@ test "a low note doesn't mislead if the team made her an offer, before it or aft
 
 test "a low note doesn't mislead if it came back after her last night" {
   last_night = each(3, 21)
-  var game = Game.with_cast(1, with_candidates([candidate([30], fit: 75, leaves_on: last_night)]))
+  var game = Game.with_cast(1, with_candidates([candidate([30], fit: 60, leaves_on: last_night)]))
   for day in 1..=last_night {
     if day >= last_night - 1 { game.play(0, :interview(0, harsh, 2)) }
     game.pass_night()
@@ -156,7 +156,7 @@ test "a low note doesn't mislead if it came back after her last night" {
 }
 
 test "a low note doesn't mislead if it came back after a rival had hired her" {
-  var game = Game.with_cast(1, with_candidates([candidate([10, 20, 30], fit: 75)]))
+  var game = Game.with_cast(1, with_candidates([candidate([10, 20, 30], fit: 60)]))
   game.play(1, :interview(0, fair, 2))
 
   // She holds the rival's offer on the second night, and accepts it on the third.
@@ -172,7 +172,7 @@ test "a low note doesn't mislead if it came back after a rival had hired her" {
 test "a low note doesn't mislead unless the team had an opening for her afterward" {
   is_other_willing = each(true, false)
   other = candidate([if is_other_willing { 10 } else { 0 }, 20], fit: 55)
-  var game = Game.with_cast(1, with_candidates([candidate([30], fit: 75), other]))
+  var game = Game.with_cast(1, with_candidates([candidate([30], fit: 60), other]))
   game.play(0, :interview(1, fair, 2))
   game.pass_night()
   game.play(0, :offer(1, 9))
