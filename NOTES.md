@@ -1,11 +1,7 @@
 # Notes
 
 ## Open questions
-SPEC.md is a brief, so these were decided without the owner.
-- **Is everyone who can sign up trusted not to flood it?** Nothing limits the rate of moves, and the
-  reply to each one that has an `Idempotency-Key` is kept for a day. One account can take about 2 GB
-  of memory that way, or half of a smaller server's, and a few times as much disk. A rate limit on
-  moves would slow that.
+None.
 
 ## Rules that must always hold
 1. Whoever leaves, a candidate accepts at most one offer, and a hire is never undone.

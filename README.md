@@ -61,6 +61,10 @@ need as a bearer. `POST /logout` ends a session, and `DELETE /me` deletes the ac
 candidates and interviewers are numbered from 0. A refusal is `{error, message}`, and a write that
 repeats an `Idempotency-Key` header isn't made twice.
 
+An account may have 2,000 keys in a day, and each is kept for 24 hours. A write with a further new key
+gets 429 and changes nothing. Repeats and writes without a key still work. Joining, logging in and
+logging out ignore the header.
+
 | Route | What it does |
 |-|-|
 | `POST /seasons` | Hosts a season: `{title, openings, day_minutes}`. Openings are 1 to 5 (3 if left out), and a day is 1 to 1440 minutes (1440). Its `id` is the invitation |
@@ -141,5 +145,6 @@ it), and nobody is in more than 100 seasons.
   rivals at night, and that the other routes keep the secrets. Two tests play all 21 days through
   the routes in two worlds with different secrets, and compare what a rival, the host and a stranger
   are sent.
+- The limit of 2,000 keys, which the server library enforces.
 - That moves and nights survive races, crashes and a failing disk. test/run.stet plays the largest
   season against the built server.
