@@ -116,6 +116,30 @@ test "only the host starts a season, once it has a team, and then nobody joins" 
   })
 }
 
+test "every season has its own candidates and panels" with scenarios {
+  with_server(() => {
+    (host, ann) = (sign_up("host"), sign_up("ann"))
+    var pools = Set<Text>(), harshest = Set<Int?>(), blind_spots = Set<Text>()
+    for _ in 0..40 {
+      season = host_season(host)
+      expect ann.post("{season}/teams", "").status() == 201
+      expect host.post("{season}/start", "").status() == 200
+      pools.add(host.get("{season}/candidates").body)
+
+      // The season plays out once she has left, and its review shows the panel.
+      expect ann.delete("{season}/me").status() == 204
+      review = host.get("{season}/review")
+      tempers = List.filled_by(4, at => review.int_at("teams.0.interviewers.{at}.harshness"))
+      harshest.add(tempers.find_max_by(harshness => harshness))
+      blind_spots.add(review.text_at("teams.0.interviewers.0.blind_spot"))
+    }
+
+    expect pools.size == 40
+    expect harshest.size > 1
+    expect blind_spots.size > 1
+  })
+}
+
 test "a started season outlasts its host, and is deleted when its last member leaves"
     with scenarios {
   with_server(() => {
