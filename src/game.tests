@@ -26,6 +26,30 @@ test "only someone who is looking can be interviewed" {
   expect game.play(0, :interview(early, 0, 1)) fails :candidate_gone
 }
 
+test "another interview with the same person has its own luck" (seed: u64) {
+  var game = Game.with_cast(seed, samples.with_candidates([samples.candidate([10], fit: 50)]))
+  for _ in 1..=5 {
+    game.play(0, :interview(0, 0, 1))
+    game.pass_night()
+  }
+
+  scores = game.schedules[0].interviews.filter_map(interview => interview.note?.scores)
+  expect scores.size == 5 and scores.any(later => later != scores[0])
+}
+
+test "two interviews on one day each have their own luck" {
+  // They're twins, so only chance can tell their scores apart.
+  twins = samples.with_candidates(List.filled(2, samples.candidate([10], fit: 50)))
+  pairs = List.filled_by(40, seed => {
+    var game = Game.with_cast(u64(seed), twins)
+    for her in 0..2 { game.play(0, :interview(her, 0, 1)) }
+    game.pass_night()
+    game.schedules[0].interviews.filter_map(interview => interview.note?.scores)
+  })
+
+  expect pairs.any(scores => scores[0] != scores[1])
+}
+
 test "a team's notes don't depend on its rivals' interviews" (seed: u64) {
   var quiet = Game(seed, teams: 2, openings: 1), busy = copy quiet
   busy.play(0, :interview(0, 0, 1))
