@@ -136,7 +136,7 @@ it), and nobody is in more than 100 seasons.
 - That night falls on time, and no sooner than it should.
 - That deleting an account takes its recruiter out of every season at once.
 - Inventing the cast, what the notes say, and which reason a refusal gives. Every season has its own
-  cast and panels, and each interview its own luck.
+  cast and panels, each interview has its own luck, and she favors the perk that she cares about.
 - That the desk, the candidate list and the season's page show the right values.
 - The rest of the review: the interviewers, which of the wrong notes are blamed and that they're quoted
   rightly, `notes_said`, `why`, a hire's name and fit, and the order of the other lists and that they

@@ -36,3 +36,18 @@ test "candidates outnumber openings, and each stays a week" (
     expect each.leaves_on - each.arrives_on >= 6
   }
 }
+
+test "a company appeals more to those who care about one of its perks" {
+  var catered_to = List<Int>(), others = List<Int>()
+  for seed in 0..40 {
+    Cast { companies, candidates } = invented(seed, 2, 3)
+    for seat, each in companies {
+      for person in candidates {
+        edit group = if each.perks.has(person.cares_about) { catered_to } else { others }
+        group.push(person.appeal[seat])
+      }
+    }
+  }
+
+  expect catered_to.sum() / catered_to.size > others.sum() / others.size + 20
+}
