@@ -14,14 +14,19 @@ None.
    rival's interviews and open offers. People outside a season see nothing of it.
 8. No candidate holds or declines an offer in order to wait for a company whose recruiter has left.
 9. The review never blames a note that put her on the right side of the bar.
+10. The par hires give nobody two jobs, overfill no company, and leave no missed match.
+11. No way of filling a team's openings from its hires and missed matches beats `within_reach`, and
+    its swaps score exactly that.
+12. Nobody sees the debrief or a candidate's story before the season is over, and outsiders never do.
 
 ## Other rules
 - One account runs one team.
 - A season is 21 days of play, whose length the host picks.
 - A company prefers by true fit, and never anyone at or below its bar.
 - Offers have no salary, and can't be withdrawn once she has seen them.
-- She may say that she prefers another offer, but never whose. Rule 7 is about what's shown, and a
-  team may draw conclusions from its own notes and answers.
+- She may say that she prefers another offer, but not whose, which only her story tells once the
+  season is over. Rule 7 is about what's shown, and a team may draw conclusions from its own notes and
+  answers.
 - The host sees no more than a team does, and nobody can choose or see a season's seed. It has 64
   bits, which is enough for training.
 - The id is the invitation. Whoever has it may join before the start, and may be told that the season
@@ -29,7 +34,7 @@ None.
 - If the host leaves before the start, the season is called off. After the start it lasts until its
   last member leaves. A team whose recruiter left keeps its hires, its live offers run their course,
   and it counts as ready. So if every recruiter leaves, the remaining nights pass at once, and the
-  host gets the review, which treats such a team like any other.
+  host gets the review and the debrief, which treat such a team like any other.
 - A team that is ready can still move until night falls, but can't take its readiness back.
 - A move counts for whichever day it is when the server saves it.
 - Each day is timed from the night before, so an outage ends at most one day.
@@ -43,4 +48,8 @@ None.
   team missed and made no offer, and on a later day she was still looking and it had a free opening.
   That goes for finished seasons too. For an answer that was saved without its night, the review
   assumes that a decline came at once, and a hire as late as it could.
-- Teams with the same score are listed in the order they joined.
+- The debrief judges `no_chance` by that same assumption, and her story leaves out `answered_on`.
+- The review lists teams with the same score in the order they joined.
+- A story is refused as the review is before her number is looked at. After that, anything that isn't
+  a candidate's number gets `no_such_candidate`, even if it's negative, huge or not a number.
+- An offer that was taken back, or an interview that was canceled, counts for nothing in the debrief.
