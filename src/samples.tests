@@ -58,6 +58,22 @@ pub fn with_candidates(take candidates: List<Candidate>, openings: Openings = 1)
   Cast { companies: company_names.map(name => Company { ..company(openings), name }), candidates }
 }
 
+// She has these fits at the companies of `with_specialists`.
+pub fn specialist(appeal: [Appeal], fits: [Score]) -> Candidate {
+  Candidate { ..candidate(appeal), skills: by_skill(skill => fits.get(Int(skill)) else 0) }
+}
+
+// Up to three companies, which each need a different skill and no other.
+pub fn with_specialists(take candidates: List<Candidate>, teams: Size, openings: Openings = 1) -> Cast {
+  var specialists = with_candidates(candidates, openings)
+  specialists.companies.truncate(teams)
+  for seat in 0..teams {
+    specialists.companies[seat].needs = by_skill(skill => if Int(skill) == seat { 100 } else { 0 })
+  }
+
+  specialists
+}
+
 // A whole season, in which companies crowd a few candidates with offers.
 pub fn played_at_random(seed: Int) -> Market {
   var rng = random.new(seed)
