@@ -80,7 +80,19 @@ logging out ignore the header.
 | `DELETE /seasons/:id/offers/:candidate` | Takes back one that you made today |
 | `POST /seasons/:id/ready` | `{day}`: you've finished with today |
 | `GET /seasons/:id/review` | The review, after the 21st night |
+| `GET /seasons/:id/debrief` | The debrief, which opens with the review |
 | `DELETE /seasons/:id/me` | Leaves the season |
+
+## The debrief
+
+It says what to do differently. It's refused exactly as the review is, and every member gets the same
+one. It gives `{teams}`, by score less par, highest first, and then by team number. Each has `team`,
+`company`, `score` and the fields below. A person is `{candidate, name, true_fit}`.
+
+- **`par` and `par_hires`** are the team's score and hires, best first, had everyone known the truth.
+  Each company offers its openings to those above its bar, best fit first. She keeps the offer that
+  she likes best, if it beats her old job, and a company that she turns down asks its next. Ties go
+  to the lower number. Days, hours and leaving play no part. A team can beat par if its rivals slip.
 
 ## How we know it's right
 

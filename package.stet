@@ -6,7 +6,10 @@ limits src/main.stet
   may read $BACKUP_SENT
   // `including` lets an operator link a subfolder to another disk, which they name in MORE_DATA.
   may edit ($DATA or data) including $MORE_DATA
-  // A new route that reads a season goes through src/replies, and only the review tells the truth.
+  // A new route that reads a season goes through src/replies, and only the review and the debrief
+  // tell the truth.
   only src/replies may use src/state.State.season, src/state.State.seasons_of, src/review.of_game
-  only src/review may use src/hindsight.stet
+  only src/replies may use src/debrief.of_game
+  only src/review, src/debrief may use src/hindsight.stet
+  only src/debrief may use src/par.stet
   nobody may use saved_state.Tx.skip_proof

@@ -435,7 +435,9 @@ fn Class.probe(self) {
 fn Class.watch_from(self, first: Int) {
   for today in first..21 {
     for onlooker in @onlookers() {
-      for page in ["", "/candidates", "/desk", "/review"] { _ = onlooker.get(@season + page) }
+      for page in ["", "/candidates", "/desk", "/review", "/debrief"] {
+        _ = onlooker.get(@season + page)
+      }
     }
 
     @pass_nights(today, today)
@@ -512,6 +514,49 @@ test "after the last night, every member is sent the same review, and a stranger
     expect class.teams.all(team => team.get("{season}/review").body == review.body)
     expect class.stranger.get("{season}/review").status() == 404
   })
+}
+
+test "the debrief is refused as the review is, and then every member is sent the same one"
+    with scenarios {
+  with_rigged_server(() => {
+    class = start_class()
+    (season, bo) = (class.season, class.teams[1])
+    expect interview(bo, season, 0).status() == 200
+    class.pass_nights(1, 1)
+    expect offer(bo, season, 0, 2).status() == 200
+    class.pass_nights(2, 20)
+
+    pages = ["/debrief"]
+    missing = class.stranger.get("/seasons/unknown/review")
+    expect missing.status() == 404
+    expect bo.get("{season}/review").text_at("error") == "not_over"
+    for page in pages {
+      expect_same(bo.get(season + page), bo.get("{season}/review"))
+      expect_same(class.stranger.get(season + page), missing)
+    }
+
+    class.pass_nights(21, 21)
+    replies = pages.map(page => class.host.get(season + page))
+    expect replies[0].json_at("teams.0")
+      == `{"team":1,"company":"Bobbin","score":20,"par":20,`
+        + `"par_hires":[{"candidate":1,"name":"Bea","true_fit":70}]}`
+
+    // A team whose recruiter has left is debriefed like any other.
+    expect bo.delete("{season}/me").status() == 204
+    kill()
+    start([])
+    for at, page in pages {
+      for member in [class.host, class.teams[0], class.teams[2]] {
+        expect_same(member.get(season + page), replies[at])
+      }
+
+      for outsider in [class.stranger, bo] { expect_same(outsider.get(season + page), missing) }
+    }
+  })
+}
+
+fn expect_same(reply: Reply, other: Reply) {
+  expect reply.status() == other.status() and reply.body == other.body
 }
 
 test "once her only rival has left, each of a team's offers is accepted or isn't wanted"

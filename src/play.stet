@@ -3,6 +3,7 @@ import json { Json }
 import server/http { Request, Response, SignedIn }
 import server/verbs { Verbs }
 import ./cast { Day, Panelist }
+import ./debrief { Debrief }
 import ./desk { Desk }
 import ./game { Move }
 import ./interviews { Hours }
@@ -20,6 +21,7 @@ pub fn add_routes(edit router: http.Router<Text>) {
   router.write("DELETE /seasons/:id/offers/:candidate", take_back_offer)
   router.write("POST /seasons/:id/ready", declare_ready)
   router.read("GET /seasons/:id/review", show_review)
+  router.read("GET /seasons/:id/debrief", show_debrief)
   router.background(() => run_nights())
 }
 
@@ -79,4 +81,8 @@ fn declare_ready(caller: SignedIn<Text>, request: Request, id: Str, ready: Ready
 
 fn show_review(caller: SignedIn<Text>, request: Request, id: Str) -> Review {
   database.read(request, state => replies.show_review(state, caller.id, id))
+}
+
+fn show_debrief(caller: SignedIn<Text>, request: Request, id: Str) -> Debrief {
+  database.read(request, state => replies.show_debrief(state, caller.id, id))
 }

@@ -2,6 +2,7 @@
 // game's secrets, so a handler only passes its inputs on, and any new logic goes here.
 import json { Json }
 import server/saved_state { Tx }
+import ./debrief { Debrief }
 import ./desk { Desk }
 import ./game { Move }
 import ./refusal
@@ -59,4 +60,16 @@ pub fn show_review(state: State, member: Str, id: Str) -> Review {
 
   season = state.season(member, id)
   refusal.as_error(() => review.of_game(season.started_game()))
+}
+
+pub fn show_debrief(state: State, member: Str, id: Str) -> Debrief {
+  // Every member gets the debrief once the last night has passed, and nobody gets it sooner.
+  claim if state.stored(id) is some(season) and season.game is some(game) {
+    succeeds == (season.is_open_to(member) and game.market.nights == 21)
+  } else {
+    fails
+  }
+
+  season = state.season(member, id)
+  refusal.as_error(() => debrief.of_game(season.started_game()))
 }

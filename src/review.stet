@@ -1,4 +1,4 @@
-// The final review, which is the one reply that tells the truth about candidates and interviewers.
+// The final review, which tells the truth about candidates and interviewers.
 import format
 import json { Json }
 import ./cast { Panelist, Seat, Skill, bar, panel_size }

@@ -64,7 +64,11 @@ pub fn specialist(appeal: [Appeal], fits: [Score]) -> Candidate {
 }
 
 // Up to three companies, which each need a different skill and no other.
-pub fn with_specialists(take candidates: List<Candidate>, teams: Size, openings: Openings = 1) -> Cast {
+pub fn with_specialists(
+  take candidates: List<Candidate>,
+  teams: Size,
+  openings: Openings = 1,
+) -> Cast {
   var specialists = with_candidates(candidates, openings)
   specialists.companies.truncate(teams)
   for seat in 0..teams {

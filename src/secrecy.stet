@@ -4,6 +4,7 @@ part secrecy_lemmas
 import error
 import server/saved_state { Tx }
 import ./cast { Seat, panel_size }
+import ./debrief { Debrief }
 import ./desk { Desk }
 import ./game { Game, Move }
 import ./market { Market, Offer }
@@ -87,9 +88,14 @@ fn outcome<T>(reply: fn() -> T fails error.Error) -> Outcome<T> {
 }
 
 // Each GET under /seasons/:id. Add a case for each new one.
-pub type Get = season | candidates | desk | review
+pub type Get = season | candidates | desk | review | debrief
 
-type Page = season(SeasonView) | candidates(CandidatesView) | desk(Desk) | review(Review)
+type Page =
+  | season(SeasonView)
+  | candidates(CandidatesView)
+  | desk(Desk)
+  | review(Review)
+  | debrief(Debrief)
 
 fn page(state: State, viewer: Str, id: Str, get: Get) -> Page {
   match get {
@@ -97,6 +103,7 @@ fn page(state: State, viewer: Str, id: Str, get: Get) -> Page {
     :candidates => :candidates(replies.list_candidates(state, viewer, id))
     :desk => :desk(replies.show_desk(state, viewer, id))
     :review => :review(replies.show_review(state, viewer, id))
+    :debrief => :debrief(replies.show_debrief(state, viewer, id))
   }
 }
 
@@ -107,13 +114,14 @@ spec fn is_over_for(state: State, viewer: Str, id: Str) -> Bool {
     and game.market.nights == 21
 }
 
-// No secret changes the reply to a GET, or its refusal, apart from a member's review at the end.
+// No secret changes the reply to a GET, or its refusal, apart from a member's review and debrief at
+// the end.
 pub fn reads_keep_secrets(a: State, b: State, viewer: Str, id: Str, get: Get) -> ProofOnly<Bool>
     fails nothing {
   claim result
 
   spec applies =
-    look_alike(a, b, viewer, id) and not (get is :review and is_over_for(a, viewer, id))
+    look_alike(a, b, viewer, id) and not (get is :review | :debrief and is_over_for(a, viewer, id))
   proof same_views(a, b, viewer, id)
   first = outcome(() => page(a, viewer, id, get))
   second = outcome(() => page(b, viewer, id, get))

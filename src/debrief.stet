@@ -1,0 +1,53 @@
+// The debrief, which tells each team what it could have done differently. Like the review, it tells
+// the truth, so it waits for the end of the season.
+import json { Json }
+import ./cast { Seat, bar }
+import ./game { Game }
+import ./hindsight { true_fit }
+import ./market { Market }
+import ./par
+import ./refusal { Refusal }
+
+pub data Person { candidate: Int, name: Text, true_fit: Int }
+
+pub data TeamDebrief { team: Int, company: Text, score: Int, par: Int, par_hires: List<Person> }
+
+// The team that did best against its par comes first.
+pub data Debrief is Json { teams: List<TeamDebrief> }
+
+pub fn of_game(game: Game) -> Debrief {
+  // Nothing is revealed while there's a day left to play.
+  claim fails == (game.market.nights < 21)
+
+  if not game.market.is_over() { fail Refusal.not_over }
+  par_jobs = par.jobs(game.market.cast)
+  teams = List.filled_by(game.schedules.size, seat => of_team(game, seat, par_jobs))
+  Debrief { teams: teams.sorted_by(team => team.par - team.score) }
+}
+
+fn of_team(game: Game, seat: Seat, par_jobs: [Seat?]) -> TeamDebrief {
+  market = game.market
+  par_hires = hires_among(market, seat, par_jobs)
+  TeamDebrief {
+    team: seat,
+    company: market.cast.companies[seat].name,
+    score: hindsight.score(market, seat),
+    par: par_hires.sum(hire => hire.true_fit - bar),
+    par_hires,
+  }
+}
+
+fn person(market: Market, seat: Seat, candidate: Size) -> Person {
+  name = market.cast.candidates[candidate].name
+  Person { candidate, name, true_fit: true_fit(market, seat, candidate) }
+}
+
+// Those whose job is at this company, with the best first.
+fn hires_among(market: Market, seat: Seat, jobs: [Seat?]) -> List<Person> {
+  var hires = List<Person>()
+  for candidate, job in jobs {
+    if job == seat { hires.push(person(market, seat, candidate)) }
+  }
+
+  hires.sorted_by(hire => -hire.true_fit)
+}
