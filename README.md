@@ -93,6 +93,13 @@ one. It gives `{teams}`, by score less par, highest first, and then by team numb
   Each company offers its openings to those above its bar, best fit first. She keeps the offer that
   she likes best, if it beats her old job, and a company that she turns down asks its next. Ties go
   to the lower number. Days, hours and leaving play no part. A team can beat par if its rivals slip.
+- **`swaps`** are `{hire, instead_of, gain}`, judged for each team alone. Its *places* are its
+  hires and its empty openings, which count as a fit of 50. The worst goes to the best person whom it
+  missed and who would have come, if her fit is higher, then the next worst to the next best, and so
+  on. A hire below 50 whom nobody replaces is swapped for an empty opening. In a tie, a hire goes
+  before an empty opening, and otherwise the lower number comes first. `hire` comes in and
+  `instead_of` goes, and either is left out for an empty opening. `gain` is the rise in score.
+- **`within_reach`** is its score with all those swaps made.
 
 ## How we know it's right
 

@@ -10,6 +10,6 @@ limits src/main.stet
   // tell the truth.
   only src/replies may use src/state.State.season, src/state.State.seasons_of, src/review.of_game
   only src/replies may use src/debrief.of_game
-  only src/review, src/debrief may use src/hindsight.stet
-  only src/debrief may use src/par.stet
+  only src/review, src/debrief, src/swaps may use src/hindsight.stet
+  only src/debrief may use src/par.stet, src/swaps.stet
   nobody may use saved_state.Tx.skip_proof

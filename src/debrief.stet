@@ -7,10 +7,22 @@ import ./hindsight { true_fit }
 import ./market { Market }
 import ./par
 import ./refusal { Refusal }
+import ./swaps { Swap }
 
 pub data Person { candidate: Int, name: Text, true_fit: Int }
 
-pub data TeamDebrief { team: Int, company: Text, score: Int, par: Int, par_hires: List<Person> }
+// A person is left out for an empty opening.
+pub data SwapView { hire: Person?, instead_of: Person?, gain: Int }
+
+pub data TeamDebrief {
+  team: Int,
+  company: Text,
+  score: Int,
+  par: Int,
+  par_hires: List<Person>,
+  swaps: List<SwapView>,
+  within_reach: Int,
+}
 
 // The team that did best against its par comes first.
 pub data Debrief is Json { teams: List<TeamDebrief> }
@@ -28,12 +40,16 @@ pub fn of_game(game: Game) -> Debrief {
 fn of_team(game: Game, seat: Seat, par_jobs: [Seat?]) -> TeamDebrief {
   market = game.market
   par_hires = hires_among(market, seat, par_jobs)
+  score = hindsight.score(market, seat)
+  best = swaps.bringing_in(market, seat, swaps.newcomers(market, seat))
   TeamDebrief {
     team: seat,
     company: market.cast.companies[seat].name,
-    score: hindsight.score(market, seat),
+    score,
     par: par_hires.sum(hire => hire.true_fit - bar),
     par_hires,
+    swaps: best.map(swap => of_swap(game, seat, swap)),
+    within_reach: score + best.sum(swap => swap.gain),
   }
 }
 
@@ -50,4 +66,12 @@ fn hires_among(market: Market, seat: Seat, jobs: [Seat?]) -> List<Person> {
   }
 
   hires.sorted_by(hire => -hire.true_fit)
+}
+
+fn of_swap(game: Game, seat: Seat, swap: Swap) -> SwapView {
+  SwapView {
+    hire: swap.hire.map(her => person(game.market, seat, her)),
+    instead_of: swap.instead_of.map(her => person(game.market, seat, her)),
+    gain: swap.gain,
+  }
 }

@@ -59,3 +59,12 @@ test "par hires are listed best first, and then by number" {
   team = finish(edit game)[0]
   expect numbers(team.par_hires) == [3, 1, 4, 0] and team.par == 90
 }
+
+test "each team's swaps are judged alone, so two may bring in the same person" {
+  var game = both_overlook_the_best()
+  teams = finish(edit game)
+  expect teams.map(
+    one => one.swaps.map(swap => (swap.hire?.name, swap.instead_of?.name, swap.gain))
+  ) == [[(some("Ada"), some("Cat"), 20)], [(some("Ada"), some("Bea"), 10)]]
+  expect teams.map(one => one.within_reach) == [30, 25]
+}
