@@ -93,13 +93,25 @@ one. It gives `{teams}`, by score less par, highest first, and then by team numb
   Each company offers its openings to those above its bar, best fit first. She keeps the offer that
   she likes best, if it beats her old job, and a company that she turns down asks its next. Ties go
   to the lower number. Days, hours and leaving play no part. A team can beat par if its rivals slip.
-- **`swaps`** are `{hire, instead_of, gain}`, judged for each team alone. Its *places* are its
+- **`swaps`** are `{hire, instead_of, gain, cause}`, judged for each team alone. Its *places* are its
   hires and its empty openings, which count as a fit of 50. The worst goes to the best person whom it
   missed and who would have come, if her fit is higher, then the next worst to the next best, and so
   on. A hire below 50 whom nobody replaces is swapped for an empty opening. In a tie, a hire goes
   before an empty opening, and otherwise the lower number comes first. `hire` comes in and
   `instead_of` goes, and either is left out for an empty opening. `gain` is the rise in score.
 - **`within_reach`** is its score with all those swaps made.
+- **`close_calls`** are swaps worked out afresh, bringing in only people whom it interviewed.
+
+A swap's `cause` is the first of these that applies:
+
+| Cause | What happened |
+|-|-|
+| `bad_hire` | Nobody comes in |
+| `offer_ran_out` | The team made her an offer |
+| `no_chance` | She was never still looking on a morning when it had a free opening, counting from the day after its first interview with her, or after her arrival if there was none |
+| `never_interviewed` | It never met her |
+| `underrated` | Its notes on her averaged 50 or less, unrounded |
+| `passed_over` | Its notes were above the bar, and it made no offer |
 
 ## How we know it's right
 

@@ -11,8 +11,10 @@ import ./swaps { Swap }
 
 pub data Person { candidate: Int, name: Text, true_fit: Int }
 
+pub type Cause = bad_hire | offer_ran_out | no_chance | never_interviewed | underrated | passed_over
+
 // A person is left out for an empty opening.
-pub data SwapView { hire: Person?, instead_of: Person?, gain: Int }
+pub data SwapView { hire: Person?, instead_of: Person?, gain: Int, cause: Cause }
 
 pub data TeamDebrief {
   team: Int,
@@ -22,6 +24,7 @@ pub data TeamDebrief {
   par_hires: List<Person>,
   swaps: List<SwapView>,
   within_reach: Int,
+  close_calls: List<SwapView>,
 }
 
 // The team that did best against its par comes first.
@@ -41,7 +44,9 @@ fn of_team(game: Game, seat: Seat, par_jobs: [Seat?]) -> TeamDebrief {
   market = game.market
   par_hires = hires_among(market, seat, par_jobs)
   score = hindsight.score(market, seat)
-  best = swaps.bringing_in(market, seat, swaps.newcomers(market, seat))
+  newcomers = swaps.newcomers(market, seat)
+  best = swaps.bringing_in(market, seat, newcomers)
+  interviewed = newcomers.filter(her => game.schedules[seat].has_note_on(her))
   TeamDebrief {
     team: seat,
     company: market.cast.companies[seat].name,
@@ -50,6 +55,8 @@ fn of_team(game: Game, seat: Seat, par_jobs: [Seat?]) -> TeamDebrief {
     par_hires,
     swaps: best.map(swap => of_swap(game, seat, swap)),
     within_reach: score + best.sum(swap => swap.gain),
+    close_calls: swaps.bringing_in(market, seat, interviewed)
+      .map(swap => of_swap(game, seat, swap)),
   }
 }
 
@@ -73,5 +80,21 @@ fn of_swap(game: Game, seat: Seat, swap: Swap) -> SwapView {
     hire: swap.hire.map(her => person(game.market, seat, her)),
     instead_of: swap.instead_of.map(her => person(game.market, seat, her)),
     gain: swap.gain,
+    cause: if swap.hire is some(her) { why_not_hired(game, seat, her) } else { :bad_hire },
   }
+}
+
+fn why_not_hired(game: Game, seat: Seat, candidate: Size) -> Cause {
+  market = game.market
+  if market.offers.any(offer => offer.is_between(seat, candidate)) { return :offer_ran_out }
+
+  // An offer needs a note, so only the mornings after her first interview or her arrival count.
+  hers = game.schedules[seat].interviews.filter(interview => interview.candidate == candidate)
+  since = hers.first()?.day else market.cast.candidates[candidate].arrives_on
+  if not hindsight.had_chance_after(market, seat, candidate, since) { return :no_chance }
+  if hers.is_empty() { return :never_interviewed }
+
+  company = market.cast.companies[seat]
+  said = hers.filter_map(interview => interview.note.map(note => company.fit(note.scores)))
+  if said.sum() <= bar * said.size { :underrated } else { :passed_over }
 }

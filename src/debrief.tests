@@ -1,4 +1,5 @@
-import ./cast { Candidate, Openings }
+import ./cast { Candidate, Day, Openings }
+import ./game as games { Move }
 import ./review
 import ./samples { candidate, specialist, with_specialists }
 
@@ -67,4 +68,112 @@ test "each team's swaps are judged alone, so two may bring in the same person" {
     one => one.swaps.map(swap => (swap.hire?.name, swap.instead_of?.name, swap.gain))
   ) == [[(some("Ada"), some("Cat"), 20)], [(some("Ada"), some("Bea"), 10)]]
   expect teams.map(one => one.within_reach) == [30, 25]
+  expect teams.all(one => one.swaps[0].cause is :never_interviewed and one.close_calls.is_empty())
+}
+
+// Each swap as the fits of who comes in and who goes, its gain and its cause.
+fn by_fit(shown: [SwapView]) -> List<(Int?, Int?, Int, Cause)> {
+  shown.map(swap => (swap.hire?.true_fit, swap.instead_of?.true_fit, swap.gain, swap.cause))
+}
+
+// Team 0 interviews each of these people, and then night falls. Each pair is her number, and the
+// fit that the note gives her.
+fn meet(edit game: Game, notes: [(Size, Int)]) {
+  var said = List.filled(game.market.cast.candidates.size, 0)
+  for at, (her, fit) in notes {
+    game.play(0, :interview(her, at / 2, 1))
+    said[her] = fit
+  }
+
+  games.dictate_notes(edit game, 0, said)
+  game.pass_night()
+}
+
+test "close calls are worked out afresh, from the people whom the team interviewed" {
+  willing = [72, 44, 58, 81, 66, 58].map(fit => candidate([30], fit))
+  var game = new_game(willing + [candidate([0], fit: 90)], openings: 4)
+  meet(edit game, [(0, 70), (1, 70), (2, 70), (4, 48), (5, 50)])
+  for her in 0..3 { game.play(0, :offer(her, 2)) }
+  meet(edit game, [(4, 52), (5, 51)])
+
+  team = finish(edit game)[0]
+  expect team.score == 24 and team.within_reach == 77
+  expect by_fit(team.swaps)
+    == [(some(81), some(44), 37, :never_interviewed), (some(66), none, 16, :underrated)]
+  expect by_fit(team.close_calls)
+    == [(some(66), some(44), 22, :underrated), (some(58), none, 8, :passed_over)]
+  expect team.close_calls[1].hire?.candidate == 5
+}
+
+test "an offer that ran out and a bad hire are close calls too" {
+  waiting = candidate([10, 30], fit: 55, settles_on: 9, leaves_on: 9)
+  hires = [40, 47, 50].map(fit => candidate([30], fit))
+  var game = new_game(hires + [waiting], teams: 2, openings: 3)
+  meet(edit game, [(0, 60), (1, 60), (2, 60), (3, 40)])
+  game.play(0, :offer(3, 2))
+  game.pass_night()
+  expect game.market.offers[0].status is :declined(:waiting_for_better)
+  for her in 0..3 { game.play(0, :offer(her, 3)) }
+
+  team = finish(edit game).first_where(one => one.team == 0) else panic("every team is listed")
+  expect team.score == -13 and team.within_reach == 5
+  expect by_fit(team.swaps)
+    == [(some(55), some(40), 15, :offer_ran_out), (none, some(47), 3, :bad_hire)]
+  expect team.close_calls == team.swaps
+}
+
+// A lone team fills its one opening on day 2 with a fit of 60. It misses an 85, whom it interviews
+// on the days in `met_on`.
+fn filled_on_day_2(arrives_on: Day, met_on: [Day]) -> TeamDebrief {
+  best = Candidate { ..candidate([30], fit: 85), arrives_on }
+  var game = new_game([candidate([30], fit: 60), best])
+  for day in 1..=3 {
+    if day == 1 { game.play(0, :interview(0, 3, 1)) }
+    if day == 2 { game.play(0, :offer(0, 2)) }
+    if met_on.has(day) { game.play(0, :interview(1, 0, 1)) }
+    games.dictate_notes(edit game, 0, [60, 85])
+    game.pass_night()
+  }
+
+  team = finish(edit game)[0]
+  expect team.par == 35
+  team
+}
+
+test "a team had no chance unless it had an opening after she arrived" {
+  (arrives_on, cause): (Day, Cause) = each((1, :never_interviewed), (2, :no_chance))
+  team = filled_on_day_2(arrives_on, met_on: [])
+  expect by_fit(team.swaps) == [(some(85), some(60), 25, cause)] and team.close_calls.is_empty()
+}
+
+test "once a team has interviewed her, its chances count from the first interview" {
+  late = filled_on_day_2(arrives_on: 1, met_on: [2])
+  expect by_fit(late.swaps) == [(some(85), some(60), 25, :no_chance)]
+  expect late.close_calls == late.swaps
+  expect filled_on_day_2(arrives_on: 1, met_on: [1, 2]).swaps[0].cause is :passed_over
+}
+
+test "an offer that was taken back, or an interview that was canceled, counts for nothing" {
+  var game = new_game([candidate([30], fit: 80), candidate([30], fit: 70)], openings: 2)
+  meet(edit game, [(0, 80)])
+  for move in [Move.offer(0, 5), :take_back_offer(0), :interview(1, 0, 1), :cancel_interview(1)] {
+    game.play(0, move)
+  }
+
+  team = finish(edit game)[0]
+  expect team.swaps.map(swap => swap.cause) == [:passed_over, :never_interviewed]
+  expect team.close_calls == team.swaps[..1]
+}
+
+test "in a save without the nights of its answers, a decline is taken to have come at once" {
+  // The 40 holds the team's offer until its deadline, which is the last night of the 85.
+  people = [candidate([10, 30], fit: 40, settles_on: 9), candidate([30], fit: 85, leaves_on: 5)]
+  var game = new_game(people, teams: 2)
+  meet(edit game, [(0, 60)])
+  game.play(0, :offer(0, 5))
+  meet(edit game, [(1, 85)])
+
+  expect finish(edit game)[1].swaps.map(swap => swap.cause) == [:no_chance]
+  games.forget_closing_nights(edit game)
+  expect of_game(game).teams[1].swaps.map(swap => swap.cause) == [:passed_over]
 }

@@ -1,5 +1,6 @@
 import ./cast { Seat, by_skill }
 import ./interviews { Note }
+import ./market as markets
 
 // Gives today's interviews notes whose fit the test has chosen, by candidate.
 pub fn dictate_notes(edit game: Game, seat: Seat, fits: [Int]) {
@@ -10,3 +11,6 @@ pub fn dictate_notes(edit game: Game, seat: Seat, fits: [Int]) {
     decides_by: 21,
   })
 }
+
+// Leaves the game as a release that didn't record the night of an answer would have saved it.
+pub fn forget_closing_nights(edit game: Game) { markets.forget_closing_nights(edit game.market) }

@@ -539,7 +539,11 @@ test "the debrief is refused as the review is, and then every member is sent the
     replies = pages.map(page => class.host.get(season + page))
     expect replies[0].json_at("teams.0")
       == `{"team":1,"company":"Bobbin","score":20,"par":20,`
-        + `"par_hires":[{"candidate":1,"name":"Bea","true_fit":70}],"swaps":[],"within_reach":20}`
+        + `"par_hires":[{"candidate":1,"name":"Bea","true_fit":70}],"swaps":[],"within_reach":20,`
+        + `"close_calls":[]}`
+    expect replies[0].json_at("teams.1.swaps")
+      == `[{"hire":{"candidate":1,"name":"Bea","true_fit":70},"gain":20,`
+        + `"cause":"never_interviewed"}]`
 
     // A team whose recruiter has left is debriefed like any other.
     expect bo.delete("{season}/me").status() == 204
