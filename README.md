@@ -101,6 +101,11 @@ one. It gives `{teams}`, by score less par, highest first, and then by team numb
   `instead_of` goes, and either is left out for an empty opening. `gain` is the rise in score.
 - **`within_reach`** is its score with all those swaps made.
 - **`close_calls`** are swaps worked out afresh, bringing in only people whom it interviewed.
+- **`panel`** has each interviewer's `name`, number of `notes`, `lean`, `average_error` and
+  `wrong_side`. A note's error is its fit less her true fit. `lean` is the mean error, so a harsh
+  interviewer's is negative, and `average_error` is the mean of its size. Halves are rounded away from
+  zero, and both are left out if there are no notes. `wrong_side` counts the notes that put her on the
+  wrong side of the bar, however slightly, and whatever followed.
 
 A swap's `cause` is the first of these that applies:
 

@@ -1,7 +1,7 @@
 // The debrief, which tells each team what it could have done differently. Like the review, it tells
 // the truth, so it waits for the end of the season.
 import json { Json }
-import ./cast { Seat, bar }
+import ./cast { Panelist, Seat, bar, panel_size }
 import ./game { Game }
 import ./hindsight { true_fit }
 import ./market { Market }
@@ -16,6 +16,9 @@ pub type Cause = bad_hire | offer_ran_out | no_chance | never_interviewed | unde
 // A person is left out for an empty opening.
 pub data SwapView { hire: Person?, instead_of: Person?, gain: Int, cause: Cause }
 
+// Someone who wrote no notes has neither average.
+pub data TrackRecord { name: Text, notes: Int, lean: Int?, average_error: Int?, wrong_side: Int }
+
 pub data TeamDebrief {
   team: Int,
   company: Text,
@@ -25,6 +28,7 @@ pub data TeamDebrief {
   swaps: List<SwapView>,
   within_reach: Int,
   close_calls: List<SwapView>,
+  panel: List<TrackRecord>,
 }
 
 // The team that did best against its par comes first.
@@ -47,6 +51,7 @@ fn of_team(game: Game, seat: Seat, par_jobs: [Seat?]) -> TeamDebrief {
   newcomers = swaps.newcomers(market, seat)
   best = swaps.bringing_in(market, seat, newcomers)
   interviewed = newcomers.filter(her => game.schedules[seat].has_note_on(her))
+  close_calls = swaps.bringing_in(market, seat, interviewed)
   TeamDebrief {
     team: seat,
     company: market.cast.companies[seat].name,
@@ -55,8 +60,8 @@ fn of_team(game: Game, seat: Seat, par_jobs: [Seat?]) -> TeamDebrief {
     par_hires,
     swaps: best.map(swap => of_swap(game, seat, swap)),
     within_reach: score + best.sum(swap => swap.gain),
-    close_calls: swaps.bringing_in(market, seat, interviewed)
-      .map(swap => of_swap(game, seat, swap)),
+    close_calls: close_calls.map(swap => of_swap(game, seat, swap)),
+    panel: List.filled_by(panel_size, at => of_interviewer(game, seat, at)),
   }
 }
 
@@ -98,3 +103,23 @@ fn why_not_hired(game: Game, seat: Seat, candidate: Size) -> Cause {
   said = hers.filter_map(interview => interview.note.map(note => company.fit(note.scores)))
   if said.sum() <= bar * said.size { :underrated } else { :passed_over }
 }
+
+fn of_interviewer(game: Game, seat: Seat, at: Panelist) -> TrackRecord {
+  company = game.market.cast.companies[seat]
+  theirs = game.schedules[seat].interviews.filter(interview => interview.interviewer == at)
+  notes = theirs.filter_map(interview => {
+    (company.fit((try interview.note).scores), true_fit(game.market, seat, interview.candidate))
+  })
+
+  errors = notes.map(((said, truth)) => said - truth)
+  TrackRecord {
+    name: company.panel[at].name,
+    notes: notes.size,
+    lean: mean(errors),
+    average_error: mean(errors.map(error => error.abs())),
+    wrong_side: notes.count(((said, truth)) => (said > bar) != (truth > bar)),
+  }
+}
+
+// Halves are rounded away from zero. An empty list has no mean.
+fn mean(numbers: [Int]) -> Int? { numbers.sum().mul_div(1, numbers.size, :half_up) }

@@ -177,3 +177,22 @@ test "in a save without the nights of its answers, a decline is taken to have co
   games.forget_closing_nights(edit game)
   expect of_game(game).teams[1].swaps.map(swap => swap.cause) == [:passed_over]
 }
+
+test "an interviewer's record has every note, whatever followed" {
+  var game = new_game([50, 54, 72, 51].map(fit => candidate([30], fit)))
+  meet(edit game, [(0, 62), (1, 45)])
+  meet(edit game, [(2, 60), (3, 50)])
+
+  panel = finish(edit game)[0].panel
+  expect panel[0]
+    == TrackRecord { name: "Fay", notes: 4, lean: -3, average_error: 9, wrong_side: 3 }
+  expect panel[1..] == ["Hal", "Sol", "Fin"].map(name => {
+    TrackRecord { name, notes: 0, lean: none, average_error: none, wrong_side: 0 }
+  })
+}
+
+test "a mean is rounded to the nearest number, and a half away from zero" {
+  expect mean([2, 3]) == 3 and mean([-2, -3]) == -3 and mean([0, -1]) == -1
+  expect mean([0, 0, 1]) == 0 and mean([0, 0, -1]) == 0 and mean([0, -1, -1]) == -1
+  expect mean([]) is none
+}

@@ -537,10 +537,15 @@ test "the debrief is refused as the review is, and then every member is sent the
 
     class.pass_nights(21, 21)
     replies = pages.map(page => class.host.get(season + page))
+    panel = replies[0].json_at("teams.0.panel")
+    expect replies[0].int_at("teams.0.panel.0.notes") == 1
+    expect replies[0].json_at("teams.0.panel.1") == `{"name":"Hal","notes":0,"wrong_side":0}`
     expect replies[0].json_at("teams.0")
       == `{"team":1,"company":"Bobbin","score":20,"par":20,`
         + `"par_hires":[{"candidate":1,"name":"Bea","true_fit":70}],"swaps":[],"within_reach":20,`
-        + `"close_calls":[]}`
+        + `"close_calls":[],"panel":`
+        + panel
+        + "}"
     expect replies[0].json_at("teams.1.swaps")
       == `[{"hire":{"candidate":1,"name":"Bea","true_fit":70},"gain":20,`
         + `"cause":"never_interviewed"}]`
