@@ -81,6 +81,7 @@ logging out ignore the header.
 | `POST /seasons/:id/ready` | `{day}`: you've finished with today |
 | `GET /seasons/:id/review` | The review, after the 21st night |
 | `GET /seasons/:id/debrief` | The debrief, which opens with the review |
+| `GET /seasons/:id/debrief/:candidate` | Her side of the story, likewise |
 | `DELETE /seasons/:id/me` | Leaves the season |
 
 ## The debrief
@@ -117,6 +118,21 @@ A swap's `cause` is the first of these that applies:
 | `never_interviewed` | It never met her |
 | `underrated` | Its notes on her averaged 50 or less, unrounded |
 | `passed_over` | Its notes were above the bar, and it made no offer |
+
+### Her side of the story
+
+It shows why she chose as she did. It gives her `candidate`, `name`, `arrived_on`, `last_night` (when
+she'd have walked away, even if she was hired sooner), any `hired_by`, and `companies`, her favorite
+first, and then by team number. Each has `team`, `company`, `appeal` (her old job is 0), `true_fit`
+and, oldest first:
+
+- **`notes`:** `{day, interviewer, hours, said}`, with the interviewer's name and the fit that they gave.
+- **`offers`:** `{made_on, deadline, status, reason, answered_on}`, with status and reason as on the
+  desk. `answered_on` is the night when she accepted or declined, and is left out if an older save
+  lacks it.
+
+It's refused exactly as the review is, whatever her number. After that, an unknown number gets
+`no_such_candidate`.
 
 ## How we know it's right
 

@@ -120,14 +120,17 @@ fn remark(fit: Int, scores: BySkill) -> Text {
   words + verdict(fit - bar)
 }
 
-fn of_offer(market: Market, offer: Offer) -> OfferView {
-  (status, reason): (OfferStatus, Decline?) = match offer.status {
+pub fn status_and_reason(offer: Offer) -> (OfferStatus, Decline?) {
+  match offer.status {
     :sent => (:sent, none)
     :held => (:held, none)
     :accepted => (:accepted, none)
     :declined(why) => (:declined, why)
   }
+}
 
+fn of_offer(market: Market, offer: Offer) -> OfferView {
+  (status, reason) = status_and_reason(offer)
   OfferView {
     candidate: offer.candidate,
     name: market.cast.candidates[offer.candidate].name,

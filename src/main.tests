@@ -435,7 +435,7 @@ fn Class.probe(self) {
 fn Class.watch_from(self, first: Int) {
   for today in first..21 {
     for onlooker in @onlookers() {
-      for page in ["", "/candidates", "/desk", "/review", "/debrief"] {
+      for page in ["", "/candidates", "/desk", "/review", "/debrief", "/debrief/0"] {
         _ = onlooker.get(@season + page)
       }
     }
@@ -516,7 +516,7 @@ test "after the last night, every member is sent the same review, and a stranger
   })
 }
 
-test "the debrief is refused as the review is, and then every member is sent the same one"
+test "the debrief and the stories are refused as the review is, and are the same for every member"
     with scenarios {
   with_rigged_server(() => {
     class = start_class()
@@ -526,13 +526,17 @@ test "the debrief is refused as the review is, and then every member is sent the
     expect offer(bo, season, 0, 2).status() == 200
     class.pass_nights(2, 20)
 
-    pages = ["/debrief"]
+    unknown = ["999", "-1", "99999999999999999999", "Ada"].map(number => "/debrief/{number}")
+    pages = ["/debrief", "/debrief/0"] + unknown
+    lobby = host_season(class.host)
     missing = class.stranger.get("/seasons/unknown/review")
     expect missing.status() == 404
     expect bo.get("{season}/review").text_at("error") == "not_over"
     for page in pages {
       expect_same(bo.get(season + page), bo.get("{season}/review"))
       expect_same(class.stranger.get(season + page), missing)
+      expect_same(class.host.get(lobby + page), class.host.get("{lobby}/review"))
+      expect_same(anonymous().get(season + page), anonymous().get("{season}/review"))
     }
 
     class.pass_nights(21, 21)
@@ -549,6 +553,15 @@ test "the debrief is refused as the review is, and then every member is sent the
     expect replies[0].json_at("teams.1.swaps")
       == `[{"hire":{"candidate":1,"name":"Bea","true_fit":70},"gain":20,`
         + `"cause":"never_interviewed"}]`
+
+    expect replies[1].text_at("hired_by") == "Bobbin" and replies[1].int_at("last_night") == 21
+    expect replies[1].json_at("companies.0")
+      == `{"team":2,"company":"Cog","appeal":30,"true_fit":70,"notes":[],"offers":[]}`
+    expect replies[1].json_at("companies.1.offers")
+      == `[{"made_on":2,"deadline":2,"status":"accepted","answered_on":2}]`
+    for reply in replies[2..] {
+      expect reply.status() == 404 and reply.text_at("error") == "no_such_candidate"
+    }
 
     // A team whose recruiter has left is debriefed like any other.
     expect bo.delete("{season}/me").status() == 204
@@ -684,6 +697,9 @@ fn set_up_customer(name: Str) -> Customer {
   _ = host_season(owner, settings)
   finished = start_season([owner], settings)
   for today in 1..=21 { expect ready(owner, finished, today).status() == 200 }
+
+  // Every season has a candidate 0, so that number isn't any one customer's.
+  expect owner.get("{finished}/debrief/0").status() == 200
 
   season = start_season([owner], settings)
   expect interview(owner, season, 0).status() == 200

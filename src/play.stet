@@ -1,4 +1,5 @@
 // The routes for playing a season.
+import error
 import json { Json }
 import server/http { Request, Response, SignedIn }
 import server/verbs { Verbs }
@@ -10,6 +11,7 @@ import ./interviews { Hours }
 import ./replies
 import ./review { Review }
 import ./state { database, run_nights }
+import ./story { Story }
 import ./views { CandidatesView }
 
 pub fn add_routes(edit router: http.Router<Text>) {
@@ -22,6 +24,7 @@ pub fn add_routes(edit router: http.Router<Text>) {
   router.write("POST /seasons/:id/ready", declare_ready)
   router.read("GET /seasons/:id/review", show_review)
   router.read("GET /seasons/:id/debrief", show_debrief)
+  router.read("GET /seasons/:id/debrief/:candidate", show_story)
   router.background(() => run_nights())
 }
 
@@ -85,4 +88,15 @@ fn show_review(caller: SignedIn<Text>, request: Request, id: Str) -> Review {
 
 fn show_debrief(caller: SignedIn<Text>, request: Request, id: Str) -> Debrief {
   database.read(request, state => replies.show_debrief(state, caller.id, id))
+}
+
+// With a plain Size, the router would refuse a path such as /debrief/-1 before the season could.
+fn show_story(
+  caller: SignedIn<Text>,
+  request: Request,
+  id: Str,
+  candidate: http.Later<Size>,
+) -> Story {
+  number: Size? = candidate.read() catch error.Error { status: 404, .. } { none }
+  database.read(request, state => replies.show_story(state, caller.id, id, number))
 }

@@ -9,6 +9,7 @@ import ./refusal
 import ./review { Review }
 import ./season { Season }
 import ./state { State }
+import ./story { Story }
 import ./views { CandidatesView, SeasonView }
 
 pub data Seasons is Json { seasons: List<SeasonView> }
@@ -72,4 +73,21 @@ pub fn show_debrief(state: State, member: Str, id: Str) -> Debrief {
 
   season = state.season(member, id)
   refusal.as_error(() => debrief.of_game(season.started_game()))
+}
+
+pub fn show_story(state: State, member: Str, id: Str, number: Size?) -> Story {
+  // Every member gets each candidate's story once the last night has passed, and nobody gets one
+  // sooner.
+  claim if state.stored(id) is some(season) and season.game is some(game) {
+    succeeds
+      == (season.is_open_to(member)
+        and game.market.nights == 21
+        and number is some(her)
+        and her < game.market.cast.candidates.size)
+  } else {
+    fails
+  }
+
+  season = state.season(member, id)
+  refusal.as_error(() => story.of_candidate(season.started_game(), number))
 }

@@ -173,7 +173,7 @@ fn of_match(market: Market, pair: Match) -> MissedMatch {
   }
 }
 
-fn hired_by(market: Market, candidate: Size) -> Text? {
+pub fn hired_by(market: Market, candidate: Size) -> Text? {
   claim names_her_employer(result, market, candidate)
 
   :hired(seat) = market.whereabouts(candidate) else return none

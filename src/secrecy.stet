@@ -13,6 +13,7 @@ import ./replies
 import ./review { Review }
 import ./season { Season }
 import ./state { State }
+import ./story { Story }
 import ./views { CandidatesView, SeasonView, of_candidates, of_season }
 
 // Whether this season looks the same to `viewer` in both states. To an outsider it always does,
@@ -88,7 +89,7 @@ fn outcome<T>(reply: fn() -> T fails error.Error) -> Outcome<T> {
 }
 
 // Each GET under /seasons/:id. Add a case for each new one.
-pub type Get = season | candidates | desk | review | debrief
+pub type Get = season | candidates | desk | review | debrief | story(Size?)
 
 type Page =
   | season(SeasonView)
@@ -96,6 +97,7 @@ type Page =
   | desk(Desk)
   | review(Review)
   | debrief(Debrief)
+  | story(Story)
 
 fn page(state: State, viewer: Str, id: Str, get: Get) -> Page {
   match get {
@@ -104,6 +106,7 @@ fn page(state: State, viewer: Str, id: Str, get: Get) -> Page {
     :desk => :desk(replies.show_desk(state, viewer, id))
     :review => :review(replies.show_review(state, viewer, id))
     :debrief => :debrief(replies.show_debrief(state, viewer, id))
+    :story(number) => :story(replies.show_story(state, viewer, id, number))
   }
 }
 
@@ -120,8 +123,8 @@ pub fn reads_keep_secrets(a: State, b: State, viewer: Str, id: Str, get: Get) ->
     fails nothing {
   claim result
 
-  spec applies =
-    look_alike(a, b, viewer, id) and not (get is :review | :debrief and is_over_for(a, viewer, id))
+  spec applies = look_alike(a, b, viewer, id)
+    and not (get is :review | :debrief | :story(_) and is_over_for(a, viewer, id))
   proof same_views(a, b, viewer, id)
   first = outcome(() => page(a, viewer, id, get))
   second = outcome(() => page(b, viewer, id, get))
