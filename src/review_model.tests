@@ -12,10 +12,10 @@ import ./review {
 import ./samples
 
 // The last day on which each team could have made each candidate an offer, if there was one.
-type LastChances = Map<(Seat, Size), Int>
+pub type LastChances = Map<(Seat, Size), Int>
 
 // Plays a season at random. Each morning it tries every offer, to see which the game would allow.
-fn random_season(seed: u64) -> (Game, LastChances) {
+pub fn random_season(seed: u64) -> (Game, LastChances) {
   var rng = random.new(seed)
   var game = Game(seed, teams: rng.between(1, 8), openings: rng.between(1, 5))
   var chances = Map<(Seat, Size), Int>()
@@ -164,32 +164,32 @@ fn why(game: Game, seat: Seat, her: Size) -> Why {
   }
 }
 
-fn is_missed(game: Game, seat: Seat, her: Size) -> Bool {
+pub fn is_missed(game: Game, seat: Seat, her: Size) -> Bool {
   // An empty opening is as good as a hire at the bar.
   var fits = staff(game, seat).map(hire => truth(game, seat, hire))
   fits.grow_to(game.market.cast.companies[seat].openings, 50)
   employer(game, her) != seat and fits.any(fit => truth(game, seat, her) > max(fit, 50))
 }
 
-fn would_come(game: Game, seat: Seat, her: Size) -> Bool {
+pub fn would_come(game: Game, seat: Seat, her: Size) -> Bool {
   appeal = game.market.cast.candidates[her].appeal
   appeal[seat] > if employer(game, her) is some(other) { appeal[other] } else { 0 }
 }
 
-fn weigh(game: Game, seat: Seat, scores: BySkill) -> Int {
+pub fn weigh(game: Game, seat: Seat, scores: BySkill) -> Int {
   needs = game.market.cast.companies[seat].needs
   Skill.all.sum(skill => needs.of(skill) * scores.of(skill)) / 100
 }
 
-fn truth(game: Game, seat: Seat, her: Size) -> Int {
+pub fn truth(game: Game, seat: Seat, her: Size) -> Int {
   weigh(game, seat, game.market.cast.candidates[her].skills)
 }
 
-fn offers_to(game: Game, seat: Seat, her: Size) -> List<Offer> {
+pub fn offers_to(game: Game, seat: Seat, her: Size) -> List<Offer> {
   game.market.offers.filter(offer => offer.company == seat and offer.candidate == her)
 }
 
-fn staff(game: Game, seat: Seat) -> List<Size> {
+pub fn staff(game: Game, seat: Seat) -> List<Size> {
   game.market.offers
     .filter(offer => offer.company == seat and offer.status is :accepted)
     .map(offer => offer.candidate)
@@ -199,6 +199,6 @@ fn employer(game: Game, her: Size) -> Seat? {
   game.market.offers.first_where(one => one.candidate == her and one.status is :accepted)?.company
 }
 
-fn employer_name(game: Game, her: Size) -> Text? {
+pub fn employer_name(game: Game, her: Size) -> Text? {
   game.market.cast.companies[try employer(game, her)].name
 }
