@@ -34,17 +34,76 @@ pub data TeamDebrief {
 // The team that did best against its par comes first.
 pub data Debrief is Json { teams: List<TeamDebrief> }
 
+pub spec fn Debrief.is_true_of(self, market: Market) -> Bool {
+  are_ranked(@teams, market)
+    and (every team in @teams { team.is_true_of(market) })
+    and any jobs: par.Jobs { are_par_hires(jobs, @teams, market) }
+}
+
+// Each team is listed once, by score less par, and then by number.
+spec fn are_ranked(teams: [TeamDebrief], market: Market) -> Bool {
+  has_all = every seat in 0..market.cast.companies.size {
+    any team in teams { team.team == seat }
+  }
+
+  has_all and teams.size == market.cast.companies.size and every at in 1..teams.size {
+    (above, below) = (teams[at - 1], teams[at])
+    lead = (above.score - above.par) - (below.score - below.par)
+    lead > 0 or (lead == 0 and above.team < below.team)
+  }
+}
+
+// The teams' par hires are just these jobs, which give nobody two, overfill no company and leave no
+// missed match.
+spec fn are_par_hires(jobs: [Seat?], teams: [TeamDebrief], market: Market) -> Bool {
+  par.are_stable(market.cast, jobs)
+    and every team in teams { lists_hires(team.par_hires, team.team, jobs) }
+}
+
+spec fn lists_hires(people: [Person], seat: Int, jobs: [Seat?]) -> Bool {
+  people.all_distinct(one => one.candidate)
+    and (every one in people {
+      0 <= one.candidate < jobs.size and jobs[one.candidate] == seat
+    })
+    and every her, job in jobs {
+      if job == seat {
+        any one in people { one.candidate == her }
+      }
+    }
+}
+
+spec fn TeamDebrief.is_true_of(self, market: Market) -> Bool {
+  company = market.cast.companies.get(@team) else return false
+  @company == company.name
+    and @score == hindsight.points_earned(market, @team)
+    and @par == @par_hires.sum(hire => hire.true_fit - 50)
+    and every hire in @par_hires { hire.is_true_of(market, @team) }
+}
+
+spec fn Person.is_true_of(self, market: Market, seat: Seat) -> Bool {
+  market.cast.companies.get(seat) is some(company)
+    and market.cast.candidates.get(@candidate) is some(her)
+    and @name == her.name
+    and @true_fit == company.fit(her.skills)
+}
+
 pub fn of_game(game: Game) -> Debrief {
   // Nothing is revealed while there's a day left to play.
   claim fails == (game.market.nights < 21)
+  claim if succeeds { result.is_true_of(game.market) }
 
   if not game.market.is_over() { fail Refusal.not_over }
   par_jobs = par.jobs(game.market.cast)
   teams = List.filled_by(game.schedules.size, seat => of_team(game, seat, par_jobs))
-  Debrief { teams: teams.sorted_by(team => team.par - team.score) }
+  ranked = teams.sorted_by(team => team.par - team.score)
+  prove are_par_hires(par_jobs, ranked, game.market)
+  Debrief { teams: ranked }
 }
 
 fn of_team(game: Game, seat: Seat, par_jobs: [Seat?]) -> TeamDebrief {
+  claim result.team == seat and result.is_true_of(game.market)
+  claim lists_hires(result.par_hires, seat, par_jobs)
+
   market = game.market
   par_hires = hires_among(market, seat, par_jobs)
   score = hindsight.score(market, seat)
@@ -72,6 +131,9 @@ fn person(market: Market, seat: Seat, candidate: Size) -> Person {
 
 // Those whose job is at this company, with the best first.
 fn hires_among(market: Market, seat: Seat, jobs: [Seat?]) -> List<Person> {
+  claim lists_hires(result, seat, jobs)
+  claim every hire in result { hire.is_true_of(market, seat) }
+
   var hires = List<Person>()
   for candidate, job in jobs {
     if job == seat { hires.push(person(market, seat, candidate)) }

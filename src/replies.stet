@@ -64,9 +64,10 @@ pub fn show_review(state: State, member: Str, id: Str) -> Review {
 }
 
 pub fn show_debrief(state: State, member: Str, id: Str) -> Debrief {
-  // Every member gets the debrief once the last night has passed, and nobody gets it sooner.
+  // Every member gets the true debrief once the last night has passed, and nobody gets it sooner.
   claim if state.stored(id) is some(season) and season.game is some(game) {
     succeeds == (season.is_open_to(member) and game.market.nights == 21)
+      and if succeeds { result.is_true_of(game.market) }
   } else {
     fails
   }
