@@ -7,7 +7,7 @@ import ./hindsight { true_fit }
 import ./market { Market }
 import ./par
 import ./refusal { Refusal }
-import ./swaps { Swap }
+import ./swaps { Place, Swap }
 
 pub data Person { candidate: Int, name: Text, true_fit: Int }
 
@@ -77,7 +77,27 @@ spec fn TeamDebrief.is_true_of(self, market: Market) -> Bool {
   @company == company.name
     and @score == hindsight.points_earned(market, @team)
     and @par == @par_hires.sum(hire => hire.true_fit - 50)
-    and every hire in @par_hires { hire.is_true_of(market, @team) }
+    and (every hire in @par_hires { hire.is_true_of(market, @team) })
+    and @within_reach == @score + @swaps.sum(swap => swap.gain)
+    and swaps.is_unbeaten(market, @team, @within_reach)
+    and (any plan: List<Swap> { shows_swaps(@swaps, plan, market, @team) })
+    and any plan: List<Swap> { shows_swaps(@close_calls, plan, market, @team) }
+}
+
+// The team could make all of these swaps together, and each would gain what's shown.
+spec fn shows_swaps(shown: [SwapView], plan: [Swap], market: Market, seat: Seat) -> Bool {
+  swaps.can_all_be_made(market, seat, plan) and shown.size == plan.size and every at, swap in plan {
+    shown[at].gain == swap.gain
+      and shows_place(shown[at].hire, swap.hire, market, seat)
+      and shows_place(shown[at].instead_of, swap.instead_of, market, seat)
+  }
+}
+
+spec fn shows_place(shown: Person?, place: Place, market: Market, seat: Seat) -> Bool {
+  match shown {
+    some(one) => place is some(her) and one.candidate == her and one.is_true_of(market, seat)
+    none => place is none
+  }
 }
 
 spec fn Person.is_true_of(self, market: Market, seat: Seat) -> Bool {
@@ -117,9 +137,9 @@ fn of_team(game: Game, seat: Seat, par_jobs: [Seat?]) -> TeamDebrief {
     score,
     par: par_hires.sum(hire => hire.true_fit - bar),
     par_hires,
-    swaps: best.map(swap => of_swap(game, seat, swap)),
+    swaps: of_swaps(game, seat, best),
     within_reach: score + best.sum(swap => swap.gain),
-    close_calls: close_calls.map(swap => of_swap(game, seat, swap)),
+    close_calls: of_swaps(game, seat, close_calls),
     panel: List.filled_by(panel_size, at => of_interviewer(game, seat, at)),
   }
 }
@@ -142,13 +162,19 @@ fn hires_among(market: Market, seat: Seat, jobs: [Seat?]) -> List<Person> {
   hires.sorted_by(hire => -hire.true_fit)
 }
 
-fn of_swap(game: Game, seat: Seat, swap: Swap) -> SwapView {
-  SwapView {
+fn of_swaps(game: Game, seat: Seat, plan: [Swap]) -> List<SwapView> {
+  claim if swaps.can_all_be_made(game.market, seat, plan) {
+    shows_swaps(result, plan, game.market, seat)
+  }
+
+  claim result.sum(swap => swap.gain) == plan.sum(swap => swap.gain)
+
+  plan.map(swap => SwapView {
     hire: swap.hire.map(her => person(game.market, seat, her)),
     instead_of: swap.instead_of.map(her => person(game.market, seat, her)),
     gain: swap.gain,
     cause: if swap.hire is some(her) { why_not_hired(game, seat, her) } else { :bad_hire },
-  }
+  })
 }
 
 fn why_not_hired(game: Game, seat: Seat, candidate: Size) -> Cause {

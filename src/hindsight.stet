@@ -121,8 +121,17 @@ pub fn missed_by(market: Market, company: Seat) -> List<Size> {
     if has_missed(market, company, candidate) { result.has(candidate) }
   }
 
+  claim result.all_distinct(candidate => candidate)
+  claim every at, candidate in result {
+    every better in 0..at {
+      true_fit(market, company, result[better]) >= true_fit(market, company, candidate)
+    }
+  }
+
   var missed = List<Size>()
   for candidate in 0..market.cast.candidates.size {
+    invariant missed.all_distinct(her => her) and every her in missed { her < candidate }
+
     is_hired_here = market.whereabouts(candidate) == :hired(company)
     if not is_hired_here and is_wanted(market, company, candidate) { missed.push(candidate) }
   }
