@@ -131,6 +131,23 @@ pub fn reads_keep_secrets(a: State, b: State, viewer: Str, id: Str, get: Get) ->
   proof_only(not applies or identical(first, second))
 }
 
+// Whenever the review is refused, the debrief and any story are refused in just the same way.
+pub fn debrief_is_refused_alike(
+  state: State,
+  viewer: Str,
+  id: Str,
+  number: Size?,
+) -> ProofOnly<Bool> fails nothing {
+  claim result
+
+  reviewed = outcome(() => page(state, viewer, id, :review))
+  debriefed = outcome(() => page(state, viewer, id, :debrief))
+  told = outcome(() => page(state, viewer, id, :story(number)))
+  proof_only(
+    reviewed is :replied(_) or (identical(debriefed, reviewed) and identical(told, reviewed))
+  )
+}
+
 // No secret changes the reply to a move, or its refusal. The states then still look alike, so a
 // run of moves and reads tells nothing either.
 pub fn moves_keep_secrets(
