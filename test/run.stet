@@ -24,6 +24,11 @@ data Appraisal { candidate: Int }
 data Team { hired: List<Appraisal> }
 data Match { team: Int }
 data Review is Json { teams: List<Team>, missed_matches: List<Match> }
+data Swap { gain: Int }
+data TeamDebrief { score: Int, par_hires: List<Appraisal>, swaps: List<Swap>, within_reach: Int }
+data Debrief is Json { teams: List<TeamDebrief> }
+data Company { team: Int }
+data Story is Json { hired_by: Text?, companies: List<Company> }
 
 const team_count = 8
 const openings = 5
@@ -59,6 +64,23 @@ fn play_day(team: web.Client, id: Str, seat: Int, day: Int) {
   _ = team.post_json<Hosted>("/seasons/{id}/ready", json.object().put("day", day).finish())
 }
 
+// Reads the debrief and every story of a finished season, in which these people were hired.
+fn check_debrief(team: web.Client, id: Str, hired: [Int]) {
+  debriefed = team.get_json<Debrief>("/seasons/{id}/debrief").teams
+  par_hires = debriefed.flat_map(one => one.par_hires.map(each => each.candidate))
+  if debriefed.size != team_count or par_hires.is_empty() { panic("the debrief is empty") }
+  if Set.of(par_hires).size != par_hires.size { panic("par gives someone two jobs") }
+  if debriefed.any(one => one.score + one.swaps.sum(swap => swap.gain) != one.within_reach) {
+    panic("a team's swaps don't add up")
+  }
+
+  for each in team.get_json<Candidates>("/seasons/{id}/candidates").candidates {
+    story = team.get_json<Story>("/seasons/{id}/debrief/{each.candidate}")
+    if story.companies.size != team_count { panic("a story leaves out a company") }
+    if (story.hired_by is not none) != hired.has(each.candidate) { panic("a story ends wrongly") }
+  }
+}
+
 fn main() {
   url = settings.url("URL") else panic("URL isn't set")
   var server = start()
@@ -90,6 +112,7 @@ fn main() {
   if hired.is_empty() or review.missed_matches.is_empty() { panic("the review is empty") }
   if Set.of(hired).size != hired.size { panic("someone was hired twice") }
   if review.teams.any(team => team.hired.size > openings) { panic("a company hired too many") }
+  check_debrief(teams[0], id, hired)
 
   // On Windows, :term is a kill.
   stopped = exec.stop(server, :term, 10s)
