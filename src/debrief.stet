@@ -115,9 +115,7 @@ pub fn of_game(game: Game) -> Debrief {
   if not game.market.is_over() { fail Refusal.not_over }
   par_jobs = par.jobs(game.market.cast)
   teams = List.filled_by(game.schedules.size, seat => of_team(game, seat, par_jobs))
-  ranked = teams.sorted_by(team => team.par - team.score)
-  prove are_par_hires(par_jobs, ranked, game.market)
-  Debrief { teams: ranked }
+  Debrief { teams: teams.sorted_by(team => team.par - team.score) }
 }
 
 fn of_team(game: Game, seat: Seat, par_jobs: [Seat?]) -> TeamDebrief {

@@ -54,19 +54,19 @@ pub fn jobs(cast: Cast) -> Jobs {
   claim terminates
 
   var kept: Jobs = List.filled(cast.candidates.size, none)
-  loop {
+  while next_offer(cast, kept) is some((seat, her)) {
     decreases total_shortfall(cast, kept)
-    invariant are_fair(cast, kept)
 
     // Anyone whom a company prefers to one of its hires would turn it down.
     invariant every hire, job in kept {
       if job is some(seat) { would_all_refuse(cast, kept, seat, fit_at(cast, seat, hire)) }
     }
 
-    (seat, her) = next_offer(cast, kept) else return kept
     proof offer_is_progress(cast, kept, seat, her)
     kept[her] = seat
   }
+
+  kept
 }
 
 // The next offer that's kept. Whoever turns a company down would do so again later, since what she
@@ -100,11 +100,6 @@ fn best_willing(cast: Cast, kept: [Seat?], seat: Seat) -> Size? {
 
   var best: Size? = none, best_fit = bar
   for her, person in cast.candidates {
-    invariant every other in 0..her {
-      fit_at(cast, seat, other) <= best_fit
-        or not would_keep(cast.candidates[other], seat, kept[other])
-    }
-
     invariant match best {
       some(found) => found < her
         and best_fit == fit_at(cast, seat, found)

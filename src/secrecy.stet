@@ -174,6 +174,8 @@ pub fn moves_keep_secrets(
   prove if applies { look_alike(a, b, viewer, id) }
   proof same_views(a, b, viewer, id)
   prove if applies and first is :replied(_) { identical(first, second) }
+
+  // The other case is a refusal, which is the same in both too.
   prove if applies and first is :refused(_) { identical(first, second) }
   proof_only(not applies or (identical(first, second) and look_alike(a, b, viewer, id)))
 }

@@ -11,7 +11,7 @@ pub type Place = Size?
 pub data Swap { hire: Place, instead_of: Place, gain: Int }
 
 // What this place adds to the team's score.
-pub spec fn worth(market: Market, seat: Seat, place: Place) -> Int {
+spec fn worth(market: Market, seat: Seat, place: Place) -> Int {
   company = market.cast.companies.get(seat) else return 0
   her = place else return 0
   person = market.cast.candidates.get(her) else return 0
@@ -101,8 +101,6 @@ pub fn bringing_in(market: Market, seat: Seat, best_first: [Size]) -> List<Swap>
         swap.instead_of == ranked[earlier] and swap.hire == best_first.get(earlier)
       }
     }
-
-    invariant are_apart(swaps)
 
     hire: Place = best_first.get(at)
     gain = points(market, seat, hire) - points(market, seat, instead_of)

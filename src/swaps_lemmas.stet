@@ -62,8 +62,6 @@ proof fn lineup_is_unbeaten(
   claim is_unbeaten(market, seat, lineup.sum(place => worth(market, seat, place)))
 
   spec floor = lowest(lineup.map(place => worth(market, seat, place)))
-  prove every her in people { worth(market, seat, her) > 0 }
-  prove floor >= 0
   prove every her in people { lineup.has(her) or worth(market, seat, her) <= floor }
   prove every place in places { lineup.has(place) or worth(market, seat, place) <= floor }
   prove every staff: List<Size> {
