@@ -3,7 +3,8 @@
 A recruiting game, served as a JSON API. Up to eight teams each staff an invented company over 21
 days, from one pool of candidates. By day they book interviews and make offers. By night the notes
 come back, and candidates hold, accept or decline. The final review tells the truth: whom each team
-missed, which interviewers misled it, and who would both have preferred each other.
+missed, which interviewers misled it, and who would both have preferred each other. A debrief then says
+what each could have done differently.
 
 The game is for training, and isn't meant for prizes. All of a season's secrets come from one 64-bit
 seed, by a generator that isn't made to resist an attack.
@@ -163,12 +164,24 @@ It's refused exactly as the review is, whatever her number. After that, an unkno
   for `talked_up`, and 50 or less for `talked_down`.
 - Each team is listed once, in order of score, with its real score and its hires' numbers.
 
+**Proved about the debrief:**
+- Every member gets it, and each candidate's story, once the 21st night has passed. Whenever the review
+  is refused, both are refused in the same way, whatever her number.
+- The par hires give nobody two jobs, overfill no company, and leave no missed match. Each is above her
+  company's bar and likes it more than her old job, and `par` is their score.
+- No way of filling a team's openings from its hires and missed matches beats `within_reach`, and its
+  swaps score exactly that.
+- A team could make all its swaps together, or all its close calls. Only a missed match comes in, only
+  a hire or an empty opening goes, nobody moves twice, and each `gain` is the real rise in score.
+- Each team is listed once, in order of score less par, with its real score. Each person's name and
+  true fit are right.
+
 **Proved about secrets,** on every day, for a team, a host with no team and an outsider.
 `look_alike` in src/secrecy.stet lists what each may know, and all else is secret: the seed, the
 truth about candidates and interviewers, and a rival's needs, interviews, and open or declined offers.
 - No secret changes the season's page, the candidate list, a desk or the reply to a move, or any of
-  their refusals, or the refusal of an early review. An outsider is answered there as if the season
-  didn't exist.
+  their refusals, or the refusal of an early review, debrief or story. An outsider is answered there as
+  if the season didn't exist, even once it's over.
 - Nobody else can tell from those replies that a team has moved today.
 - The list of your seasons has only the pages of seasons that you're in.
 
@@ -194,6 +207,10 @@ it), and nobody is in more than 100 seasons.
   rightly, `notes_said`, `why`, a hire's name and fit, and the order of the other lists and that they
   have no repeats. The whole review is compared with a plain one (src/review_model.tests) on random
   seasons, and no note in it may be one that its team couldn't have acted on.
+- The rest of the debrief: that par is the outcome of the companies' asking, and not some other set of
+  hires with no missed match, who is swapped for whom, each `cause`, whom the close calls bring in, the
+  `panel`, and the order and ties in a team's lists. So is all that a story says. On random seasons,
+  the debrief is compared with a plain one (src/debrief_model.tests), and each story with the desks.
 - That candidates stay hidden until they arrive, that a team's interviews change nothing for its
   rivals at night, and that the other routes keep the secrets. Two tests play all 21 days through
   the routes in two worlds with different secrets, and compare what a rival, the host and a stranger
