@@ -104,8 +104,8 @@ one. It gives `{teams}`, by score less par, highest first, and then by team numb
 - **`within_reach`** is its score with all those swaps made.
 - **`close_calls`** are swaps worked out afresh, bringing in only people whom it interviewed.
 - **`panel`** has each interviewer's `name`, number of `notes`, `lean`, `average_error` and
-  `wrong_side`. A note's error is its fit less her true fit. `lean` is the mean error, so a harsh
-  interviewer's is negative, and `average_error` is the mean of its size. Halves are rounded away from
+  `wrong_side`. A note's error is its fit less her true fit. `lean` is the mean error, which is negative if
+  the notes ran low, and `average_error` is the mean of its size. Halves are rounded away from
   zero, and both are left out if there are no notes. `wrong_side` counts the notes that put her on the
   wrong side of the bar, however slightly, and whatever followed.
 
@@ -118,7 +118,7 @@ A swap's `cause` is the first of these that applies:
 | `no_chance` | She was never still looking on a morning when it had a free opening, counting from the day after its first interview with her, or after her arrival if there was none |
 | `never_interviewed` | It never met her |
 | `underrated` | Its notes on her averaged 50 or less, unrounded |
-| `passed_over` | Its notes were above the bar, and it made no offer |
+| `passed_over` | They averaged more, and still it made no offer |
 
 ### Her side of the story
 
