@@ -1,7 +1,12 @@
 # Notes
 
 ## Open questions
-None.
+- **What should a host who also has a team see of the others' progress?** The progress ticket shows
+  the host every team's interviews and live offers. But the host may play, and rule 7, which the ticket
+  doesn't name, keeps those from a rival. Rule 7 is kept. Until the season is over, such a host gets
+  their own team in full, and of each rival only `team`, `recruiter`, `is_ready` and `company`. The
+  hours, free openings and last move are left out too, since they tell of interviews and offers. The
+  owner could instead relax rule 7 for hosts, or stop hosts from joining.
 
 ## Rules that must always hold
 1. Whoever leaves, a candidate accepts at most one offer, and a hire is never undone.
@@ -18,6 +23,9 @@ None.
 11. No way of filling a team's openings from its hires and missed matches beats `within_reach`, and
     its swaps score exactly that.
 12. Nobody sees the debrief or a candidate's story before the season is over, and outsiders never do.
+13. Whatever the progress shows of a team agrees with that team's desk and the season's page at that
+    moment.
+14. Nobody but the host ever gets the progress.
 
 ## Other rules
 - One account runs one team.
@@ -27,8 +35,10 @@ None.
 - She may say that she prefers another offer, but not whose, which only her story tells once the
   season is over. Rule 7 is about what's shown, and a team may draw conclusions from its own notes and
   answers.
-- The host sees no more than a team does, and nobody can choose or see a season's seed. It has 64
-  bits, which is enough for training.
+- Apart from the progress, the host sees no more than a team does. Nobody can choose or see a season's
+  seed. It has 64 bits, which is enough for training.
+- A host who has left is an outsider, so from then on nobody gets that season's progress.
+- An offer that she declined still counts for `last_move_on`.
 - The id is the invitation. Whoever has it may join before the start, and may be told that the season
   is full or has started. The host can't remove a team.
 - If the host leaves before the start, the season is called off. After the start it lasts until its
