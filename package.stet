@@ -9,7 +9,7 @@ limits src/main.stet
   // A new route that reads a season goes through src/replies, and only the review and the debrief
   // tell the truth.
   only src/replies may use src/state.State.season, src/state.State.seasons_of, src/review.of_game
-  only src/replies may use src/debrief.of_game, src/story.of_candidate
+  only src/replies may use src/debrief.of_game, src/story.of_candidate, src/progress.of_season
   only src/review, src/debrief, src/swaps, src/story may use src/hindsight.stet
   only src/debrief may use src/par.stet, src/swaps.stet
   nobody may use saved_state.Tx.skip_proof

@@ -362,13 +362,31 @@ fn game_with_one_candidate() -> Game {
   Game.with_cast(0, samples.with_candidates([her]))
 }
 
+// Two companies with two openings each. Candidate 1 will hold team 0's offer, and 3 will decline
+// it.
+fn game_for_two() -> Game {
+  var people = List.filled(6, samples.candidate([10, 20]))
+  people[3] = samples.candidate([-5, 20])
+  var cast = samples.with_candidates(people, openings: 2)
+  cast.companies.truncate(2)
+  Game.with_cast(0, cast)
+}
+
 const one_candidate = 2
+const two_teams = 3
 
 const rig_route = "POST /seasons/:id/rig/:world"
 
 fn rig(caller: http.SignedIn<Text>, request: http.Request, id: Str, world: Int) -> http.Response {
   database.write(request, caller, (state, tx) => {
-    game = if world == one_candidate { game_with_one_candidate() } else { game_in(world) }
+    game = if world == one_candidate {
+      game_with_one_candidate()
+    } else if world == two_teams {
+      game_for_two()
+    } else {
+      game_in(world)
+    }
+
     _ = state.change_season(tx, id, season => seasons.rig(edit season, game))
     http.text(200, "world {world}")
   })
@@ -400,12 +418,12 @@ fn with_rigged_server(scenario: fn()) {
   scenarios.run(() => rigged_main() catch _ { panic("the server failed") }, scenario)
 }
 
-// A season of three teams, whose host has none.
+// A season of three teams. Its host has the last of them, or none.
 data Class { season: Text, host: TestClient, teams: List<TestClient>, stranger: TestClient }
 
-fn start_class(world: Int = 0) -> Class {
-  host = sign_up("host")
+fn start_class(world: Int = 0, host_plays: Bool = false) -> Class {
   teams = ["ann", "bo", "cy"].map(name => sign_up(name))
+  host = if host_plays { teams[2] } else { sign_up("host") }
   season = host_season(host, `{"title":"Spring","openings":1}`)
   for team in teams { expect team.post("{season}/teams", "").status() == 201 }
   expect host.post("{season}/start", "").status() == 200
@@ -431,26 +449,30 @@ fn Class.probe(self) {
   expect rival.delete("{@season}/offers/0").status() == 200
 }
 
-// Plays on to the last day, while the onlookers look at all that they can each morning.
-fn Class.watch_from(self, first: Int) {
+const pages_for_members: List<Text> = [
+  "", "/candidates", "/desk", "/review", "/debrief", "/debrief/0",
+]
+
+const all_pages = pages_for_members + ["/progress"]
+
+// Plays on to the last day, while the onlookers look at these pages each morning.
+fn Class.watch_from(self, first: Int, pages: [Text] = all_pages) {
   for today in first..21 {
     for onlooker in @onlookers() {
-      for page in ["", "/candidates", "/desk", "/review", "/debrief", "/debrief/0"] {
-        _ = onlooker.get(@season + page)
-      }
+      for page in pages { _ = onlooker.get(@season + page) }
     }
 
     @pass_nights(today, today)
   }
 }
 
-test "on no day can a rival or the host tell of a team's interviews, or of its offer that she holds"
+test "on no day can a rival, even the host, tell of a team's interviews, or of its offer that she holds"
     with scenarios {
   set_time_limit(5m)
   two_worlds.run(
     with_rigged_server,
     worlds => {
-      class = start_class()
+      class = start_class(host_plays: true)
       (season, ann) = (class.season, class.teams[0])
       for team in class.teams { expect interview(team, season, 0).status() == 200 }
       class.pass_nights(1, 1)
@@ -466,6 +488,31 @@ test "on no day can a rival or the host tell of a team's interviews, or of its o
       desk = ann.get("{season}/desk")
       expect desk.int_at("interviews.size") == 1 or desk.text_at("offers.0.status") == "held"
       class.probe()
+    },
+    except: [rig_route],
+  )
+}
+
+test "on no day does anything but the progress tell a host with no team of a team's moves"
+    with scenarios {
+  set_time_limit(5m)
+  two_worlds.run(
+    with_rigged_server,
+    worlds => {
+      class = start_class()
+      (season, ann) = (class.season, class.teams[0])
+      expect interview(ann, season, 0).status() == 200
+      class.pass_nights(1, 1)
+
+      _ = worlds.secretly(owner: ann, outsiders: [class.host], () => {
+        expect interview(ann, season, 1).status() == 200
+        offer(ann, season, 0, 21)
+      })
+
+      class.watch_from(2, pages_for_members)
+
+      // After the scene the host is made to call every GET, and the progress is meant to tell.
+      expect class.host.delete("{season}/me").status() == 204
     },
     except: [rig_route],
   )
@@ -579,6 +626,108 @@ test "the debrief and the stories are refused as the review is, and are the same
 
 fn expect_same(reply: Reply, other: Reply) {
   expect reply.status() == other.status() and reply.body == other.body
+}
+
+// Checks that only the host gets this season's progress, and returns what they get.
+fn Class.progress(self) -> Reply {
+  path = "{@season}/progress"
+  refused = @teams[0].get(path)
+  expect refused.status() == 403 and refused.text_at("error") == "not_host"
+  missing = @stranger.get("/seasons/unknown/progress")
+  expect missing.status() == 404
+  expect_same(@stranger.get(path), missing)
+  expect anonymous().get(path).status() == 401
+  @host.get(path)
+}
+
+test "the host, and nobody else, follows two teams' progress through a season" with scenarios {
+  with_rigged_server(() => {
+    (host, ann, bo) = (sign_up("host"), sign_up("ann"), sign_up("bo"))
+    season = host_season(host, `{"title":"Spring","openings":2,"day_minutes":10}`)
+    class = Class { season, host, teams: [ann, bo], stranger: sign_up("stranger") }
+    for team in class.teams { expect team.post("{season}/teams", "").status() == 201 }
+    expect class.progress().status() == 409 and class.progress().text_at("error") == "not_started"
+
+    expect host.post("{season}/start", "").status() == 200
+    expect host.post("{season}/rig/{two_teams}", "").status() == 200
+    idle = `"hours_left":30,"free_openings":2,"interviews_today":[],"live_offers":[]}`
+    anns = `{"team":0,"recruiter":"ann","is_ready":false,"company":"Anvil",`
+    bos = `{"team":1,"recruiter":"bo","is_ready":false,"company":"Bobbin",`
+    expect class.progress().body == `{"day":1,"teams":[` + anns + idle + "," + bos + idle + "]}"
+
+    expect ann.post("{season}/interviews", `{"candidate":3,"interviewer":2,"hours":2}`).status()
+      == 200
+    expect interview(ann, season, 1).status() == 200 and ready(ann, season, 1).status() == 200
+    expect interview(bo, season, 3).status() == 200
+    expect bo.delete("{season}/interviews/3").status() == 200
+    expect class.progress().json_at("teams.0")
+      == `{"team":0,"recruiter":"ann","is_ready":true,"company":"Anvil",`
+        + `"hours_left":27,"free_openings":2,"last_move_on":1,"interviews_today":[`
+        + `{"candidate":3,"name":"Dee","interviewer":"Sol","hours":2},`
+        + `{"candidate":1,"name":"Bea","interviewer":"Fay","hours":1}],"live_offers":[]}`
+    expect class.progress().json_at("teams.1") == bos + idle
+
+    expect ready(bo, season, 1).int_at("day") == 2
+    expect offer(ann, season, 1, 9).status() == 200 and offer(ann, season, 3, 4).status() == 200
+    expect class.progress().json_at("teams.0")
+      == anns
+        + `"hours_left":27,"free_openings":0,"last_move_on":2,"interviews_today":[],"live_offers":[`
+        + `{"candidate":3,"name":"Dee","made_on":2,"deadline":4,"status":"sent"},`
+        + `{"candidate":1,"name":"Bea","made_on":2,"deadline":9,"status":"sent"}]}`
+
+    for her in [1, 3] { expect ann.delete("{season}/offers/{her}").status() == 200 }
+    empty = `"interviews_today":[],"live_offers":[]}`
+    expect class.progress().json_at("teams.0")
+      == anns + `"hours_left":27,"free_openings":2,"last_move_on":1,` + empty
+    for her in [3, 1] { expect offer(ann, season, her, 6).status() == 200 }
+    expect class.progress().json_at("teams.0.live_offers")
+      == `[{"candidate":1,"name":"Bea","made_on":2,"deadline":6,"status":"sent"},`
+        + `{"candidate":3,"name":"Dee","made_on":2,"deadline":6,"status":"sent"}]`
+
+    class.pass_nights(2, 2)
+    expect interview(bo, season, 5).status() == 200 and bo.delete("{season}/me").status() == 204
+    expect class.progress().int_at("day") == 3
+    expect class.progress().json_at("teams.0")
+      == anns
+        + `"hours_left":27,"free_openings":1,"last_move_on":2,"interviews_today":[],"live_offers":[`
+        + `{"candidate":1,"name":"Bea","made_on":2,"deadline":6,"status":"held"}]}`
+    gone = `{"team":1,"is_ready":true,"company":"Bobbin",`
+      + `"hours_left":29,"free_openings":2,"last_move_on":3,`
+    expect class.progress().json_at("teams.1")
+      == gone
+        + `"interviews_today":[{"candidate":5,"name":"Flo","interviewer":"Fay","hours":1}],`
+        + `"live_offers":[]}`
+
+    for _ in 3..=21 { wait(11m) }
+    finished = anns + `"hours_left":27,"free_openings":1,"last_move_on":2,` + empty
+    at_the_end = `{"teams":[` + finished + "," + gone + empty + "]}"
+    expect class.progress().body == at_the_end
+    kill()
+    start([])
+    expect class.progress().body == at_the_end
+
+    // Nobody takes over from a host who has left.
+    expect host.delete("{season}/me").status() == 204
+    expect_same(class.progress(), host.get("/seasons/unknown/progress"))
+  })
+}
+
+test "while teams move at once, the host sees each move whole, and as soon as it's made"
+    with scenarios {
+  with_rigged_server(() => {
+    class = start_class()
+    simulate(only: [], () => {
+      _ = tasks.map_index(3, mover => {
+        expect interview(class.teams[mover], class.season, 0).status() == 200
+        shown = class.host.get("{class.season}/progress")
+        expect shown.int_at("teams.{mover}.interviews_today.size") == 1
+        for team in 0..3 {
+          booked = shown.int_at("teams.{team}.interviews_today.size")
+          expect shown.int_at("teams.{team}.hours_left") == 20 - booked
+        }
+      })
+    })
+  })
 }
 
 test "once her only rival has left, each of a team's offers is accepted or isn't wanted"

@@ -8,6 +8,7 @@ import ./debrief { Debrief }
 import ./desk { Desk }
 import ./game { Move }
 import ./interviews { Hours }
+import ./progress { Progress }
 import ./replies
 import ./review { Review }
 import ./state { database, run_nights }
@@ -22,6 +23,7 @@ pub fn add_routes(edit router: http.Router<Text>) {
   router.write("POST /seasons/:id/offers", make_offer)
   router.write("DELETE /seasons/:id/offers/:candidate", take_back_offer)
   router.write("POST /seasons/:id/ready", declare_ready)
+  router.read("GET /seasons/:id/progress", show_progress)
   router.read("GET /seasons/:id/review", show_review)
   router.read("GET /seasons/:id/debrief", show_debrief)
   router.read("GET /seasons/:id/debrief/:candidate", show_story)
@@ -80,6 +82,10 @@ fn declare_ready(caller: SignedIn<Text>, request: Request, id: Str, ready: Ready
       state.change_season(tx, id, season => season.declare_ready(tx.user_id, ready.day, tx.now))
     http.json_of(200, views.of_season(id, season, caller.id))
   })
+}
+
+fn show_progress(caller: SignedIn<Text>, request: Request, id: Str) -> Progress {
+  database.read(request, state => replies.show_progress(state, caller.id, id))
 }
 
 fn show_review(caller: SignedIn<Text>, request: Request, id: Str) -> Review {

@@ -5,6 +5,7 @@ import server/saved_state { Tx }
 import ./debrief { Debrief }
 import ./desk { Desk }
 import ./game { Move }
+import ./progress { Progress }
 import ./refusal
 import ./review { Review }
 import ./season { Season }
@@ -48,6 +49,11 @@ pub fn make_move(edit state: State, tx: Tx, id: Str, move: Move) -> Desk {
 
 fn desk_for(season: Season, member: Str) -> Desk {
   refusal.as_error(() => desk.of_team(season.started_game(), season.player_seat(member)))
+}
+
+pub fn show_progress(state: State, member: Str, id: Str) -> Progress {
+  season = state.season(member, id)
+  refusal.as_error(() => progress.of_season(season, member))
 }
 
 pub fn show_review(state: State, member: Str, id: Str) -> Review {
