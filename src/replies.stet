@@ -52,6 +52,26 @@ fn desk_for(season: Season, member: Str) -> Desk {
 }
 
 pub fn show_progress(state: State, member: Str, id: Str) -> Progress {
+  // The host gets it once the season has started, and nobody else ever does.
+  claim succeeds
+    == (state.stored(id) is some(season) and season.host == member and season.game is not none)
+
+  // It agrees with the season's page and with each team's desk. A host who plays is shown none of a
+  // rival's moves until the last night has passed.
+  claim if succeeds and state.stored(id) is some(season) and season.game is some(game) {
+    page = views.of_season(id, season, member)
+    result.day == page.day
+      and result.teams.size == page.teams.size
+      and every seat, team in result.teams {
+        team.agrees_with_page(page.teams[seat])
+          and if page.your_team is some(own) and own != seat and game.market.nights < 21 {
+            team.shows_no_moves()
+          } else {
+            team.agrees_with_desk(desk.of_team(game, seat))
+          }
+      }
+  }
+
   season = state.season(member, id)
   refusal.as_error(() => progress.of_season(season, member))
 }
