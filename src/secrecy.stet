@@ -8,6 +8,7 @@ import ./debrief { Debrief }
 import ./desk { Desk }
 import ./game { Game, Move }
 import ./market { Market, Offer }
+import ./progress { Progress }
 import ./refusal { Refusal }
 import ./replies
 import ./review { Review }
@@ -89,12 +90,13 @@ fn outcome<T>(reply: fn() -> T fails error.Error) -> Outcome<T> {
 }
 
 // Each GET under /seasons/:id. Add a case for each new one.
-pub type Get = season | candidates | desk | review | debrief | story(Size?)
+pub type Get = season | candidates | desk | progress | review | debrief | story(Size?)
 
 type Page =
   | season(SeasonView)
   | candidates(CandidatesView)
   | desk(Desk)
+  | progress(Progress)
   | review(Review)
   | debrief(Debrief)
   | story(Story)
@@ -104,6 +106,7 @@ fn page(state: State, viewer: Str, id: Str, get: Get) -> Page {
     :season => :season(replies.show_season(state, viewer, id))
     :candidates => :candidates(replies.list_candidates(state, viewer, id))
     :desk => :desk(replies.show_desk(state, viewer, id))
+    :progress => :progress(replies.show_progress(state, viewer, id))
     :review => :review(replies.show_review(state, viewer, id))
     :debrief => :debrief(replies.show_debrief(state, viewer, id))
     :story(number) => :story(replies.show_story(state, viewer, id, number))
@@ -117,15 +120,28 @@ spec fn is_over_for(state: State, viewer: Str, id: Str) -> Bool {
     and game.market.nights == 21
 }
 
+// From the progress, a host who has no team may also learn what each team knows of itself. A host
+// who plays may only once the season is over.
+spec fn agree_for_host(a: State, b: State, viewer: Str, id: Str) -> Bool {
+  season = a.stored(id) else return true
+  (some(one), some(twin)) = (season.game, b.stored(id)?.game) else return true
+  if season.host == viewer and (season.seat_of(viewer) is none or one.market.nights == 21) {
+    one.schedules.size == twin.schedules.size
+      and every seat in 0..one.schedules.size { agree_for_team(one, twin, seat) }
+  }
+}
+
 // No secret changes the reply to a GET, or its refusal, apart from a member's review and debrief at
-// the end.
+// the end, and what the host may learn from the progress.
 pub fn reads_keep_secrets(a: State, b: State, viewer: Str, id: Str, get: Get) -> ProofOnly<Bool>
     fails nothing {
   claim result
 
   spec applies = look_alike(a, b, viewer, id)
     and not (get is :review | :debrief | :story(_) and is_over_for(a, viewer, id))
+    and (get is not :progress or agree_for_host(a, b, viewer, id))
   proof same_views(a, b, viewer, id)
+  proof same_progress(a, b, viewer, id)
   first = outcome(() => page(a, viewer, id, get))
   second = outcome(() => page(b, viewer, id, get))
   proof_only(not applies or identical(first, second))

@@ -109,6 +109,32 @@ proof fn same_views(a: State, b: State, viewer: Str, id: Str) {
   }
 }
 
+proof fn same_progress(a: State, b: State, viewer: Str, id: Str) {
+  claim if look_alike(a, b, viewer, id)
+      and agree_for_host(a, b, viewer, id)
+      and a.stored(id) is some(one)
+      and b.stored(id) is some(twin)
+      and progress.of_season(one, viewer) returns x
+      and progress.of_season(twin, viewer) returns y {
+    x == y
+  }
+
+  if look_alike(a, b, viewer, id)
+      and a.stored(id)?.host == viewer
+      and a.stored(id)?.game is some(one)
+      and b.stored(id)?.game is some(twin) {
+    prove every seat in 0..one.schedules.size {
+      if agree_for_team(one, twin, seat)
+          and desk.of_team(one, seat) returns x
+          and desk.of_team(twin, seat) returns y {
+        x == y
+      }
+    } by {
+      if agree_for_team(one, twin, seat) { same_desk(one, twin, seat) }
+    }
+  }
+}
+
 proof fn filter_without_first(offers: [Offer], wide: fn(Offer) -> Bool, narrow: fn(Offer) -> Bool) {
   require every offer: Offer { wide(offer) or not narrow(offer) }
   claim if offers.find_where(narrow) is some(at) {
