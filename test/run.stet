@@ -10,7 +10,8 @@ data Joined is Json { token: Text }
 data Hosted is Json { id: Text }
 data Candidate { candidate: Int, status: Text }
 data Candidates is Json { candidates: List<Candidate> }
-data Interview { candidate: Int }
+data Note { fit: Int }
+data Interview { candidate: Int, note: Note? }
 data Offer { candidate: Int, status: Text }
 
 data Desk is Json {
@@ -29,6 +30,15 @@ data TeamDebrief { score: Int, par_hires: List<Appraisal>, swaps: List<Swap>, wi
 data Debrief is Json { teams: List<TeamDebrief> }
 data Company { team: Int }
 data Story is Json { hired_by: Text?, companies: List<Company> }
+
+data TeamProgress {
+  hours_left: Int,
+  free_openings: Int,
+  interviews_today: List<Interview>,
+  live_offers: List<Offer>,
+}
+
+data Progress is Json { teams: List<TeamProgress> }
 
 const team_count = 8
 const openings = 5
@@ -60,8 +70,24 @@ fn play_day(team: web.Client, id: Str, seat: Int, day: Int) {
     body = json.object().put("candidate", candidate).put("interviewer", interviewer).finish()
     _ = team.post_json<Desk>("/seasons/{id}/interviews", body)
   }
+}
 
-  _ = team.post_json<Hosted>("/seasons/{id}/ready", json.object().put("day", day).finish())
+fn check_progress(host: web.Client, teams: [web.Client], id: Str) {
+  shown = host.get_json<Progress>("/seasons/{id}/progress").teams
+  if shown.size != team_count { panic("the progress leaves out a team") }
+  for seat, team in teams {
+    desk = team.get_json<Desk>("/seasons/{id}/desk")
+    from_desk = TeamProgress {
+      hours_left: desk.hours_left,
+      free_openings: desk.free_openings,
+      interviews_today: desk.interviews.filter(each => each.note is none),
+      live_offers: desk.offers
+        .filter(each => each.status == "sent" or each.status == "held")
+        .sorted_by(each => each.candidate),  // They're all due today.
+    }
+
+    if shown[seat] != from_desk { panic("the progress disagrees with a desk") }
+  }
 }
 
 // Reads the debrief and every story of a finished season, in which these people were hired.
@@ -81,24 +107,32 @@ fn check_debrief(team: web.Client, id: Str, hired: [Int]) {
   }
 }
 
+fn sign_up(url: Url, name: Str) -> web.Client {
+  var api = web.Client { site: web.site(url) }
+  login = Login { name, password: "a long password" }
+  token = api.post_json<Joined>("/join", json.encode(login)).token
+  api.auth = web.bearer_from_secret(copy token, url)
+  api
+}
+
 fn main() {
   url = settings.url("URL") else panic("URL isn't set")
   var server = start()
-  teams = List.filled_by(team_count, seat => {
-    var api = web.Client { site: web.site(url) }
-    login = Login { name: "recruiter{seat}", password: "a long password" }
-    token = api.post_json<Joined>("/join", json.encode(login)).token
-    api.auth = web.bearer_from_secret(copy token, url)
-    api
-  })
+  host = sign_up(url, "host")
+  teams = List.filled_by(team_count, seat => sign_up(url, "recruiter{seat}"))
 
   new = json.object().put("title", "é".repeat(80)).put("openings", openings).finish()
-  id = teams[0].post_json<Hosted>("/seasons", new).id
+  id = host.post_json<Hosted>("/seasons", new).id
   for team in teams { _ = team.post_json<Hosted>("/seasons/{id}/teams", `{}`) }
-  _ = teams[0].post_json<Hosted>("/seasons/{id}/start", `{}`)
+  _ = host.post_json<Hosted>("/seasons/{id}/start", `{}`)
 
   for day in 1..=21 {
     for seat, team in teams { play_day(team, id, seat, day) }
+    check_progress(host, teams, id)
+    for team in teams {
+      _ = team.post_json<Hosted>("/seasons/{id}/ready", json.object().put("day", day).finish())
+    }
+
     if day == 10 {
       before = teams[0].get_json<Desk>("/seasons/{id}/desk")
       _ = exec.stop(server, :kill, 0s)
@@ -113,6 +147,7 @@ fn main() {
   if Set.of(hired).size != hired.size { panic("someone was hired twice") }
   if review.teams.any(team => team.hired.size > openings) { panic("a company hired too many") }
   check_debrief(teams[0], id, hired)
+  check_progress(host, teams, id)
 
   // On Windows, :term is a kill.
   stopped = exec.stop(server, :term, 10s)
