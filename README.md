@@ -80,10 +80,34 @@ logging out ignore the header.
 | `POST /seasons/:id/offers` | `{candidate, deadline}`. She answers by the night of that day |
 | `DELETE /seasons/:id/offers/:candidate` | Takes back one that you made today |
 | `POST /seasons/:id/ready` | `{day}`: you've finished with today |
+| `GET /seasons/:id/progress` | For the host: how each team is getting on |
 | `GET /seasons/:id/review` | The review, after the 21st night |
 | `GET /seasons/:id/debrief` | The debrief, which opens with the review |
 | `GET /seasons/:id/debrief/:candidate` | Her side of the story, likewise |
 | `DELETE /seasons/:id/me` | Leaves the season |
+
+## The teams' progress
+
+It lets the host coach while there's still time, so hosting shows more than playing does. A member who
+isn't the host gets `not_host`, and an outsider the same 404 as for a season that doesn't exist. The
+host gets `not_started` before the start. After that it's up to the moment, and stays open once the
+season is over.
+
+It gives `{day, teams}`, with `day` as on the season's page, and every team in order of number, even
+one whose recruiter left. Each has:
+
+- **`team`, `recruiter` and `is_ready`,** as on the season's page, and **`company`,** its name.
+- **`hours_left` and `free_openings`,** as on its desk.
+- **`last_move_on`:** the latest day on which it booked an interview or made an offer, left out if
+  there's none. One that was canceled or taken back doesn't count.
+- **`interviews_today`:** `{candidate, name, interviewer, hours}`, with the interviewer's name, in the
+  order booked.
+- **`live_offers`:** `{candidate, name, made_on, deadline, status}`, for each offer that's `sent` or
+  `held`, by nearest deadline and then by candidate number.
+
+**To coach, host without joining.** No player sees a rival's interviews or open offers during a season.
+So until it's over, a host who has a team gets their own in full, and only `team`, `recruiter`,
+`is_ready` and `company` for the others.
 
 ## The debrief
 
@@ -154,6 +178,12 @@ It's refused exactly as the review is, whatever her number. After that, an unkno
 - A member's move leaves every other team's interviews and offers alone.
 - A season is never left waiting for nightfall once every recruiter is ready or has left.
 
+**Proved about the progress:**
+- The host gets it once the season has started, and nobody else ever does.
+- It lists every team in order, and each field agrees with the season's page or that team's desk. That
+  includes the last move, and what's in both lists and in which order.
+- A host who plays is shown only those four public fields of a rival until the 21st night has passed.
+
 **Proved about the review:**
 - Every member gets it once the 21st night has passed, and nobody gets it sooner.
 - Both sides would prefer each missed match in it, and no such pair is left out. A company never
@@ -183,6 +213,8 @@ truth about candidates and interviewers, and a rival's needs, interviews, and op
   their refusals, or the refusal of an early review, debrief or story. An outsider is answered there as
   if the season didn't exist, even once it's over.
 - Nobody else can tell from those replies that a team has moved today.
+- No secret changes the progress or its refusal, except that a host with no team may learn from it what
+  the teams know of themselves. So may a host who plays, once the season is over.
 - The list of your seasons has only the pages of seasons that you're in.
 
 These say nothing of nights, whose notes and answers are meant to depend on secrets (see NOTES.md).
@@ -212,9 +244,9 @@ it), and nobody is in more than 100 seasons.
   `panel`, and the order and ties in a team's lists. So is all that a story says. On random seasons,
   the debrief is compared with a plain one (src/debrief_model.tests), and each story with the desks.
 - That candidates stay hidden until they arrive, that a team's interviews change nothing for its
-  rivals at night, and that the other routes keep the secrets. Two tests play all 21 days through
+  rivals at night, and that the other routes keep the secrets. Three tests play all 21 days through
   the routes in two worlds with different secrets, and compare what a rival, the host and a stranger
-  are sent.
+  are sent. In one, the host is a rival too.
 - The limit of 2,000 keys, which the server library enforces.
 - That moves and nights survive races, crashes and a failing disk. test/run.stet plays the largest
   season against the built server.
