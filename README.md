@@ -166,23 +166,25 @@ It's refused exactly as the review is, whatever her number. After that, an unkno
   that night, or than her old job.
 - After a night she has answered every offer, and holds at most one: the best that she had.
 - She holds an offer, or declines it as `waiting_for_better`, only if a company that she'd like more
-  wasn't full at dusk, and still has its recruiter in the season.
+  had an unfilled opening as that night fell, and still has its recruiter in the season.
 - No route or job undoes a hire, for as long as its season is kept.
 - No company has more live offers and hires than openings.
 - No offer is still open after the night of its deadline.
 - No team's interviews add up to more than its hours for the season, and no booking takes an
   interviewer past 2 hours that day.
-- Every fair interview, offer, cancellation and taking back is allowed, and any other is refused and
-  changes nothing. `Game.is_fair` in src/game.stet says what's fair. An interview or an offer is
-  recorded as it was asked for.
+- Every fair *move* is allowed, and any other is refused and changes nothing. A move is booking or
+  canceling an interview, or making or taking back an offer. `Game.is_fair` in src/game.stet says
+  what's fair. An interview or an offer is recorded as it was asked for.
 - A member's move leaves every other team's interviews and offers alone.
-- A season is never left waiting for nightfall once every recruiter is ready or has left.
+- A day doesn't wait for its time to run out once every recruiter is ready or has left. The exception is
+  a season that an older release saved in that state, which waits for its next nightfall.
 
 **Proved about the progress:**
 - The host gets it once the season has started, and nobody else ever does.
 - It lists every team in order, and each field agrees with the season's page or that team's desk. That
   includes the last move, and what's in both lists and in which order.
-- A host who plays is shown only those four public fields of a rival until the 21st night has passed.
+- Until the 21st night has passed, a host who plays is shown only a rival's `team`, `recruiter`,
+  `is_ready` and `company`.
 
 **Proved about the review:**
 - Every member gets it once the 21st night has passed, and nobody gets it sooner.
@@ -190,9 +192,9 @@ It's refused exactly as the review is, whatever her number. After that, an unkno
   prefers someone at or below its bar, even to a worse hire.
 - Each team's `missed` list has everyone whom it missed and nobody else, and says truly whether she'd
   have come. There and in the missed matches, her name, her true fit and who hired her are right.
-- Each note that it blames is shown on one side of the bar, with her true fit on the other: above 50
-  for `talked_up`, and 50 or less for `talked_down`.
-- Each team is listed once, in order of score, with its real score and its hires' numbers.
+- Each note that it blames is shown on the wrong side of the bar. For `talked_up`, the note is above 50
+  and her true fit isn't. For `talked_down`, her true fit is above 50 and the note isn't.
+- Each team is listed once, in order of score, with its real score and the candidate numbers of its hires.
 
 **Proved about the debrief:**
 - Every member gets it, and each candidate's story, once the 21st night has passed. Whenever the review
@@ -202,19 +204,19 @@ It's refused exactly as the review is, whatever her number. After that, an unkno
 - No way of filling a team's openings from its hires and missed matches beats `within_reach`, and its
   swaps score exactly that.
 - A team could make all its swaps together, or all its close calls. Only a missed match comes in, only
-  a hire or an empty opening goes, nobody moves twice, and each `gain` is the real rise in score.
+  a hire or an empty opening goes, nobody is swapped twice, and each `gain` is the real rise in score.
 - Each team is listed once, in order of score less par, with its real score. Each person's name and
   true fit are right.
 
 **Proved about secrets,** on every day, for a team, a host with no team and an outsider.
 `look_alike` in src/secrecy.stet lists what each may know, and all else is secret: the seed, the
 truth about candidates and interviewers, and a rival's needs, interviews, and open or declined offers.
-- No secret changes the season's page, the candidate list, a desk or the reply to a move, or any of
-  their refusals, or the refusal of an early review, debrief or story. An outsider is answered there as
-  if the season didn't exist, even once it's over.
-- Nobody else can tell from those replies that a team has moved today.
-- No secret changes the progress or its refusal, except that a host with no team may learn from it what
-  the teams know of themselves. So may a host who plays, once the season is over.
+- The season's page, the candidate list, a desk and the reply to a move give no secret away, even when
+  they're refused. Nor does asking too early for the review, the debrief or a story.
+- On all those routes, an outsider is answered as if the season didn't exist, even once it's over.
+- Nobody else can tell from those routes that a team has moved today.
+- The progress gives no secret away either, except that a host with no team may learn from it what the
+  teams know of themselves. So may a host who plays, once the season is over.
 - The list of your seasons has only the pages of seasons that you're in.
 
 These say nothing of nights, whose notes and answers are meant to depend on secrets (see NOTES.md).
@@ -224,14 +226,19 @@ Nor do they cover how long a reply takes, or what can be guessed from what's pub
 src/replies.stet. Signing in, the handlers that pass it the caller and the move, and writing JSON are
 only tested. The store is trusted to read back what it saved.
 
+They also take the saved season's word for who hosts, who plays, who is ready or has left, and how many
+openings a company has. That those match what people asked for is only tested, as is that deleting an
+account takes it out of every season at once. And they speak of accounts: one person with two can host
+with one and play with the other.
+
 **Checked on every save:** only its members and its clock change a season (apart from someone joining
 it), and nobody is in more than 100 seasons.
 
 **Only tested:**
 - That a candidate does hold her best offer, accept it or gamble when she should. A night on which she
   told everyone `not_interested` would meet the proofs above.
-- That night falls on time, and no sooner than it should.
-- That deleting an account takes its recruiter out of every season at once.
+- That night falls on time, and no sooner than it should, and that the clock keeps running until the
+  21st night.
 - Inventing the cast, what the notes say, and which reason a refusal gives. Every season has its own
   cast and panels, each interview has its own luck, and she favors the perk that she cares about.
 - That the desk, the candidate list and the season's page show the right values.
