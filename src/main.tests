@@ -1,5 +1,6 @@
 // These tests run the real server on a simulated network, disk and clock.
 import json
+import runtime
 import tasks
 import server/access_test { Customer }
 import server/request_search
@@ -275,6 +276,42 @@ test "night falls by the clock, an outage costs one day at most, and the season 
     expect ann.get(season).text_at("phase") == "over"
     expect interview(ann, season, 0).text_at("error") == "season_over"
     expect ready(ann, season, 21).text_at("error") == "season_over"
+  })
+}
+
+test "while memory is too full for a booking the clock ends no day, and afterwards just one"
+    with scenarios {
+  is_restarted = each(false, true)
+  with_server(() => {
+    ann = sign_up("ann")
+    season = start_season([ann], `{"title":"Spring","day_minutes":10}`)
+    for today in 1..=2 { expect ready(ann, season, today).status() == 200 }
+
+    runtime.simulate_memory_shortage(true)
+    expect interview(ann, season, 0).status() == 507
+    wait(50m)
+    expect ann.get(season).int_at("day") == 3
+
+    if is_restarted { kill() }
+    runtime.simulate_memory_shortage(false)
+    if is_restarted { start([]) }
+    wait(1s)
+    expect ann.get(season).int_at("day") == 4
+    expect interview(ann, season, 0).status() == 200
+    wait(9m + 58s)
+    expect ann.get(season).int_at("day") == 4
+    wait(2s)
+    expect ann.get(season).int_at("day") == 5
+  })
+}
+
+test "a night falls when every team is ready, even while memory is full" with scenarios {
+  with_server(() => {
+    ann = sign_up("ann")
+    season = start_season([ann])
+    runtime.simulate_memory_shortage(true)
+    expect interview(ann, season, 0).status() == 507
+    expect ready(ann, season, 1).int_at("day") == 2
   })
 }
 
