@@ -305,6 +305,59 @@ test "while memory is too full for a booking the clock ends no day, and afterwar
   })
 }
 
+type OutageKind = memory_full | disk_full | power_off
+type TensOfMinutes = Int where 0 <= it <= 30
+
+// It begins 5 minutes and then `after` into a day, on which the team may have booked an interview.
+data Outage {
+  kind: OutageKind,
+  after: Int where 0 <= it <= 5,
+  lasts: TensOfMinutes,
+  has_booked: Bool,
+}
+
+fn OutageKind.set(self, is_on: Bool) {
+  match self {
+    :memory_full => runtime.simulate_memory_shortage(is_on)
+    :disk_full => set_disk_fault(if is_on { :full } else { :ok })
+    :power_off => if is_on { power_loss() } else { start([]) }
+  }
+}
+
+test "whatever keeps a team from booking, and for however long, it loses at most that day" (
+  outages: [Outage; 2],
+) with scenarios {
+  set_time_limit(120s)
+  with_server(() => {
+    ann = sign_up("ann")
+    season = start_season([ann], `{"title":"Spring","day_minutes":60}`)
+    for outage in outages {
+      today = ready(ann, season, ann.get(season).int_at("day")).int_at("day")
+      if outage.has_booked { expect interview(ann, season, 0).status() == 200 }
+      wait(5m + 10m * outage.after)
+
+      outage.kind.set(true)
+      wait(10m * outage.lasts)
+      if outage.kind is not :power_off {
+        expect interview(ann, season, 1).status() == 507
+        expect ann.get(season).int_at("day") == today
+      }
+
+      // Within a minute an overdue day has ended, and the team has a whole one to play.
+      outage.kind.set(false)
+      wait(2m)
+      is_overdue = outage.after + outage.lasts >= 6
+      expect ann.get(season).int_at("day") == today + if is_overdue { 1 } else { 0 }
+      if is_overdue {
+        wait(57m)
+        expect ann.get(season).int_at("day") == today + 1
+        wait(3m)
+        expect ann.get(season).int_at("day") == today + 2
+      }
+    }
+  })
+}
+
 test "a night falls when every team is ready, even while memory is full" with scenarios {
   with_server(() => {
     ann = sign_up("ann")
