@@ -26,6 +26,7 @@
 13. Whatever the progress shows of a team agrees with that team's desk and the season's page at that
     moment.
 14. Nobody but the host ever gets the progress.
+15. A server with no room costs a season at most one day.
 
 ## Other rules
 - One account runs one team.
@@ -48,6 +49,8 @@
 - A team that is ready can still move until night falls, but can't take its readiness back.
 - A move counts for whichever day it is when the server saves it.
 - Each day is timed from the night before, so an outage ends at most one day.
+- The clock counts memory as full from half a megabyte before bookings are refused, because what's in
+  use wavers. So on a server that's all but full, a booking may work while an overdue day waits.
 - A team interviews a candidate at most once a day, and has at most one live offer to her. It may
   make another once she has declined.
 - Of two offers that a candidate likes equally, she keeps the earlier.

@@ -54,6 +54,9 @@ api $season/review
   season or deletes their account. That counts from the next night, even one that the leaving brings on.
 - **Nights** fall when the day's time is up, or as soon as every team is ready. New candidates
   arrive until day 12.
+- **Outages.** While the server is down, or its disk or memory has no room for a booking, the clock
+  ends no day. Afterwards an overdue day ends, and the next is timed from then. Memory is full at three
+  quarters of `STET_MEMORY`, and even then a night falls if every team is ready.
 
 ## Routes
 
@@ -239,6 +242,11 @@ it), and nobody is in more than 100 seasons.
   told everyone `not_interested` would meet the proofs above.
 - That night falls on time, and no sooner than it should, and that the clock keeps running until the
   21st night.
+- That an outage, a full disk or full memory costs at most one day. The tests simulate those, and
+  slow/full_memory.stet fills real memory. The gate skips it, so run it after an upgrade of Stet:
+
+      stet build
+      PROGRAM=tmp/main DATA=$(mktemp -d) PORT=8091 URL=http://127.0.0.1:8091 stet run slow/full_memory.stet
 - Inventing the cast, what the notes say, and which reason a refusal gives. Every season has its own
   cast and panels, each interview has its own luck, and she favors the perk that she cares about.
 - That the desk, the candidate list and the season's page show the right values.

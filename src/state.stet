@@ -4,6 +4,7 @@ import server/jobs
 import server/saved_state { Tx }
 import server/store
 import ./refusal { Refusal }
+import ./room
 import ./season { Recruiter, Season, Settings }
 
 data SeasonIndexes { member: store.Index<Text>, night: store.Due }
@@ -87,9 +88,11 @@ pub fn State.leave_season(edit self, tx: Tx, id: Str) {
   if season.is_abandoned() { @seasons.remove(id) } else { @seasons.put(id, season) }
 }
 
-// Ends each season's day when its time is up, for as long as the server runs.
+// Ends each season's day when its time is up, for as long as the server runs and has room.
 pub fn run_nights() {
-  jobs.when_due(database, state => state.seasons.times(it => it.night), State.end_day)
+  room.run_while_there_is_some(() => {
+    jobs.when_due(database, state => state.seasons.times(it => it.night), State.end_day)
+  })
 }
 
 fn State.end_day(edit self, edit tx: Tx, id: Str) {
