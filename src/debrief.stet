@@ -11,7 +11,14 @@ import ./swaps { Place, Swap }
 
 pub data Person { candidate: Int, name: Text, true_fit: Int }
 
-pub type Cause = bad_hire | offer_ran_out | no_chance | never_interviewed | underrated | passed_over
+pub type Cause =
+  | bad_hire
+  | offer_ran_out
+  | no_chance
+  | never_interviewed
+  | met_too_late
+  | underrated
+  | passed_over
 
 // A person is left out for an empty opening.
 pub data SwapView { hire: Person?, instead_of: Person?, gain: Int, cause: Cause }

@@ -153,6 +153,19 @@ test "once a team has interviewed her, its chances count from the first intervie
   expect filled_on_day_2(arrives_on: 1, met_on: [1, 2]).swaps[0].cause is :passed_over
 }
 
+test "a team that had an opening all along can't plead no chance by meeting her on her last day" {
+  (met_on, cause): (Day?, Cause) =
+    each((some(15), :met_too_late), (some(14), :passed_over), (none, :never_interviewed))
+  var game = new_game([candidate([30], fit: 73, leaves_on: 15)], openings: 5)
+  for day in 1..=15 {
+    if met_on == day { meet(edit game, [(0, 60)]) } else { game.pass_night() }
+  }
+
+  team = finish(edit game)[0]
+  expect by_fit(team.swaps) == [(some(73), none, 23, cause)]
+  expect team.close_calls == if met_on is none { [] } else { team.swaps }
+}
+
 test "an offer that was taken back, or an interview that was canceled, counts for nothing" {
   var game = new_game([candidate([30], fit: 80), candidate([30], fit: 70)], openings: 2)
   meet(edit game, [(0, 80)])
