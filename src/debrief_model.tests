@@ -3,7 +3,7 @@
 import ./cast { Panelist, Seat }
 import ./debrief { Cause, Debrief, Person, SwapView, TeamDebrief, TrackRecord }
 import ./desk
-import ./game { Game }
+import ./game as games { Game }
 import ./review_model {
   LastChances, employer_name, is_missed, offers_to, random_season, staff, truth, weigh, would_come,
 }
@@ -19,6 +19,23 @@ test "the debrief of a random season agrees with a plain one" (seed: u64) {
   }
 
   expect debrief.of_game(game) == Debrief { teams }
+}
+
+// The chances are the mornings on which the game itself would have allowed an offer.
+test "a team that could have made her an offer after her arrival is never told it had no chance" (
+  seed: u64,
+) {
+  (game, chances) = random_season(seed)
+  var older = copy game
+  games.forget_closing_nights(edit older)
+  for team in debrief.of_game(game).teams + debrief.of_game(older).teams {
+    for swap in team.swaps + team.close_calls {
+      if swap.hire is some(her) and chances.get((team.team, her.candidate)) is some(last) {
+        expect swap.cause is not :no_chance
+          or last == game.market.cast.candidates[her.candidate].arrives_on
+      }
+    }
+  }
 }
 
 test "each story in a random season agrees with the teams' desks" (seed: u64) {
