@@ -27,6 +27,8 @@
     moment.
 14. Nobody but the host ever gets the progress.
 15. A server with no room costs a season at most one day.
+16. The debrief never says `no_chance` if, on a morning after her arrival, she was looking and the
+    team had a free opening.
 
 ## Other rules
 - One account runs one team.
@@ -61,7 +63,8 @@
   team missed and made no offer, and on a later day she was still looking and it had a free opening.
   That goes for finished seasons too. For an answer that was saved without its night, the review
   assumes that a decline came at once, and a hire as late as it could.
-- The debrief judges `no_chance` by that same assumption, and her story leaves out `answered_on`.
+- The debrief judges `no_chance` and `met_too_late` by that same assumption, and her story leaves out
+  `answered_on`.
 - The review lists teams with the same score in the order they joined.
 - A story is refused as the review is before her number is looked at. After that, anything that isn't
   a candidate's number gets `no_such_candidate`, even if it's negative, huge or not a number.

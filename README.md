@@ -142,8 +142,9 @@ A swap's `cause` is the first of these that applies:
 |-|-|
 | `bad_hire` | Nobody comes in |
 | `offer_ran_out` | The team made her an offer |
-| `no_chance` | She was never still looking on a morning when it had a free opening, counting from the day after its first interview with her, or after her arrival if there was none |
+| `no_chance` | She was never still looking on a morning when it had a free opening, counting from the day after her arrival |
 | `never_interviewed` | It never met her |
+| `met_too_late` | On no morning after its first interview with her was she still looking while it had a free opening |
 | `underrated` | Its notes on her averaged 50 or less, unrounded |
 | `passed_over` | They averaged more, and still it made no offer |
 
@@ -258,6 +259,7 @@ it), and nobody is in more than 100 seasons.
   hires with no missed match, who is swapped for whom, each `cause`, whom the close calls bring in, the
   `panel`, and the order and ties in a team's lists. So is all that a story says. On random seasons,
   the debrief is compared with a plain one (src/debrief_model.tests), and each story with the desks.
+  Each `no_chance` there is also checked against the offers that the game would have allowed.
 - That candidates stay hidden until they arrive, that a team's interviews change nothing for its
   rivals at night, and that the other routes keep the secrets. Three tests play all 21 days through
   the routes in two worlds with different secrets, and compare what a rival, the host and a stranger

@@ -186,11 +186,13 @@ fn why_not_hired(game: Game, seat: Seat, candidate: Size) -> Cause {
   market = game.market
   if market.offers.any(offer => offer.is_between(seat, candidate)) { return :offer_ran_out }
 
-  // An offer needs a note, so only the mornings after her first interview or her arrival count.
+  // An offer needs a note, so the day of her arrival or of her first interview is too soon for one.
+  arrived_on = market.cast.candidates[candidate].arrives_on
+  if not hindsight.had_chance_after(market, seat, candidate, arrived_on) { return :no_chance }
+
   hers = game.schedules[seat].interviews.filter(interview => interview.candidate == candidate)
-  since = hers.first()?.day else market.cast.candidates[candidate].arrives_on
-  if not hindsight.had_chance_after(market, seat, candidate, since) { return :no_chance }
-  if hers.is_empty() { return :never_interviewed }
+  met_on = hers.first()?.day else return :never_interviewed
+  if not hindsight.had_chance_after(market, seat, candidate, met_on) { return :met_too_late }
 
   company = market.cast.companies[seat]
   said = hers.filter_map(interview => interview.note.map(note => company.fit(note.scores)))

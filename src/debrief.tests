@@ -122,33 +122,34 @@ test "an offer that ran out and a bad hire are close calls too" {
   expect team.close_calls == team.swaps
 }
 
-// A lone team fills its one opening on day 2 with a fit of 60. It misses an 85, whom it interviews
+// A lone team fills its one opening on day 2 with a fit of 55. It misses a 70, whom it interviews
 // on the days in `met_on`.
 fn filled_on_day_2(arrives_on: Day, met_on: [Day]) -> TeamDebrief {
-  best = Candidate { ..candidate([30], fit: 85), arrives_on }
-  var game = new_game([candidate([30], fit: 60), best])
+  best = Candidate { ..candidate([30], fit: 70, leaves_on: 15), arrives_on }
+  var game = new_game([candidate([30], fit: 55), best])
   for day in 1..=3 {
     if day == 1 { game.play(0, :interview(0, 3, 1)) }
     if day == 2 { game.play(0, :offer(0, 2)) }
     if met_on.has(day) { game.play(0, :interview(1, 0, 1)) }
-    games.dictate_notes(edit game, 0, [60, 85])
+    games.dictate_notes(edit game, 0, [55, 70])
     game.pass_night()
   }
 
   team = finish(edit game)[0]
-  expect team.par == 35
+  expect team.par == 20
   team
 }
 
 test "a team had no chance unless it had an opening after she arrived" {
   (arrives_on, cause): (Day, Cause) = each((1, :never_interviewed), (2, :no_chance))
   team = filled_on_day_2(arrives_on, met_on: [])
-  expect by_fit(team.swaps) == [(some(85), some(60), 25, cause)] and team.close_calls.is_empty()
+  expect by_fit(team.swaps) == [(some(70), some(55), 15, cause)] and team.close_calls.is_empty()
 }
 
-test "once a team has interviewed her, its chances count from the first interview" {
-  late = filled_on_day_2(arrives_on: 1, met_on: [2])
-  expect by_fit(late.swaps) == [(some(85), some(60), 25, :no_chance)]
+test "a team that had a chance met her too late if it had none after the first interview" {
+  (arrives_on, cause): (Day, Cause) = each((1, :met_too_late), (2, :no_chance))
+  late = filled_on_day_2(arrives_on, met_on: [2])
+  expect by_fit(late.swaps) == [(some(70), some(55), 15, cause)]
   expect late.close_calls == late.swaps
   expect filled_on_day_2(arrives_on: 1, met_on: [1, 2]).swaps[0].cause is :passed_over
 }
@@ -180,13 +181,14 @@ test "an offer that was taken back, or an interview that was canceled, counts fo
 
 test "in a save without the nights of its answers, a decline is taken to have come at once" {
   // The 40 holds the team's offer until its deadline, which is the last night of the 85.
-  people = [candidate([10, 30], fit: 40, settles_on: 9), candidate([30], fit: 85, leaves_on: 5)]
-  var game = new_game(people, teams: 2)
+  (arrives_on, cause): (Day, Cause) = each((1, :met_too_late), (2, :no_chance))
+  best = Candidate { ..candidate([30], fit: 85, leaves_on: 5), arrives_on }
+  var game = new_game([candidate([10, 30], fit: 40, settles_on: 9), best], teams: 2)
   meet(edit game, [(0, 60)])
   game.play(0, :offer(0, 5))
   meet(edit game, [(1, 85)])
 
-  expect finish(edit game)[1].swaps.map(swap => swap.cause) == [:no_chance]
+  expect finish(edit game)[1].swaps.map(swap => swap.cause) == [cause]
   games.forget_closing_nights(edit game)
   expect of_game(game).teams[1].swaps.map(swap => swap.cause) == [:passed_over]
 }

@@ -155,10 +155,11 @@ fn plain_cause(game: Game, chances: LastChances, seat: Seat, her: Size) -> Cause
     }
   }
 
-  first_morning = 1 + (days.min() else game.market.cast.candidates[her].arrives_on)
   if not offers_to(game, seat, her).is_empty() { return :offer_ran_out }
-  if not (chances.get((seat, her)) is some(last) and last >= first_morning) { return :no_chance }
+  last_chance = chances.get((seat, her)) else return :no_chance
+  if last_chance <= game.market.cast.candidates[her].arrives_on { return :no_chance }
   if days.is_empty() { return :never_interviewed }
+  if days.all(day => last_chance <= day) { return :met_too_late }
   if above_bar <= 0 { :underrated } else { :passed_over }
 }
 
