@@ -968,6 +968,26 @@ test "an old session needs the password to delete the account" with scenarios {
   })
 }
 
+fn expect_bad_password(reply: Reply) {
+  expect reply.status() == 403 and reply.text_at("error") == "bad_password"
+}
+
+test "a new session deletes the account with the right password or none, but not with a wrong one"
+    with scenarios {
+  with_server(() => {
+    (ann, bob, cat) = (sign_up("ann"), sign_up("bob"), sign_up("cat"))
+    season = start_season([ann])
+    expect_bad_password(ann.call("DELETE", "/me", `{"password":"not the password"}`))
+    expect ann.get(season).int_at("your_team") == 0
+    expect ann.call("DELETE", "/me", `{"password":"ann password"}`).status() == 204
+
+    wait(9m)
+    expect bob.delete("/me").status() == 204
+    wait(2m)
+    expect_bad_password(cat.delete("/me"))
+  })
+}
+
 // Books an interview if the number is even, and otherwise cancels it. Each number has its own key.
 fn keyed_move(team: TestClient, season: Str, number: Int) -> Reply {
   keyed = team.with_header("idempotency-key", "key {number}")
