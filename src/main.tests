@@ -988,6 +988,34 @@ test "a new session deletes the account with the right password or none, but not
   })
 }
 
+// What a client might send as a password. Only text could be the right one.
+type Guess = text(Text) | form(Text) | number(Int) | flag(Bool) | list(List<Text>)
+type SessionMinutes = Int where 0 <= it <= 20
+
+test "no wrong password deletes an account, however it's sent and however old the session" (
+  guess: Guess,
+  age: SessionMinutes,
+) with scenarios {
+  if guess is :text("ann password") | :form("ann password") { return }
+  with_server(() => {
+    ann = sign_up("ann")
+    season = start_season([ann])
+    before = ann.get(season)
+    wait(1m * age)
+
+    body = json.object()
+    expect_bad_password(match guess {
+      :text(text) => ann.call("DELETE", "/me", body.put("password", text).finish())
+      :form(text) => ann.call("DELETE", "/me", "password={text.percent_encode()}", :form)
+      :number(number) => ann.call("DELETE", "/me", body.put("password", number).finish())
+      :flag(flag) => ann.call("DELETE", "/me", body.put("password", flag).finish())
+      :list(list) => ann.call("DELETE", "/me", body.put("password", list).finish())
+    })
+
+    expect_same(ann.get(season), before)
+  })
+}
+
 // Books an interview if the number is even, and otherwise cancels it. Each number has its own key.
 fn keyed_move(team: TestClient, season: Str, number: Int) -> Reply {
   keyed = team.with_header("idempotency-key", "key {number}")
