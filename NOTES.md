@@ -29,9 +29,11 @@
 15. A server with no room costs a season at most one day.
 16. The debrief never says `no_chance` if, on a morning after her arrival, she was looking and the
     team had a free opening.
+17. A wrong password never deletes an account.
 
 ## Other rules
 - One account runs one team.
+- For `DELETE /me`, a `password` that's empty or isn't text is a wrong one, and a null is none.
 - A season is 21 days of play, whose length the host picks.
 - A company prefers by true fit, and never anyone at or below its bar.
 - Offers have no salary, and can't be withdrawn once she has seen them.

@@ -61,9 +61,12 @@ api $season/review
 ## Routes
 
 `POST /join` and `POST /login` take `{name, password}`, and return the `token` that the routes below
-need as a bearer. `POST /logout` ends a session, and `DELETE /me` deletes the account. Teams,
-candidates and interviewers are numbered from 0. A refusal is `{error, message}`, and a write that
-repeats an `Idempotency-Key` header isn't made twice.
+need as a bearer. `POST /logout` ends a session. Teams, candidates and interviewers are numbered from 0.
+A refusal is `{error, message}`, and a write that repeats an `Idempotency-Key` header isn't made twice.
+
+`DELETE /me` takes `{password}`, deletes the account, and leaves all its seasons. A wrong password gets
+403 `bad_password` and changes nothing, however new the session. Sending none works for a session's
+first ten minutes, and after that gets the same 403.
 
 An account may have 2,000 keys in a day, and each is kept for 24 hours. A write with a further new key
 gets 429 and changes nothing. Repeats and writes without a key still work. Joining, logging in and
@@ -264,6 +267,7 @@ it), and nobody is in more than 100 seasons.
   rivals at night, and that the other routes keep the secrets. Three tests play all 21 days through
   the routes in two worlds with different secrets, and compare what a rival, the host and a stranger
   are sent. In one, the host is a rival too.
+- That a wrong password never deletes an account.
 - The limit of 2,000 keys, which the server library enforces.
 - That moves and nights survive races, crashes and a failing disk. test/run.stet plays the largest
   season against the built server.

@@ -1,4 +1,5 @@
 // Signing up, logging in and leaving.
+import json
 import server/account
 import server/http { Anyone, NoLimit, Request, Response, SignedIn }
 import server/members
@@ -32,10 +33,17 @@ fn log_out(caller: SignedIn<Text>, request: Request) -> Response {
   members.log_out(request, caller, database)
 }
 
-// Ten minutes after logging in, a member has to send their password to do this.
-fn leave(caller: SignedIn<Text>, request: Request) -> Response {
+// `password_if_sent` takes one that isn't text, such as the number 12345678, for none at all.
+fn has_json_password(body: http.Body) -> Bool {
+  doc = json.parse(body.bytes) catch _ { return false }
+  doc.at("password").has_value()
+}
+
+// A password that's sent has to be right. For ten minutes after logging in, a member may send none.
+fn leave(caller: SignedIn<Text>, request: Request, body: http.Body) -> Response {
   password = account.password_if_sent(request)
-  members.confirm_caller(request, caller, password, database, grace: 600s)
+  grace = if password is none and not has_json_password(body) { 600s } else { 0s }
+  members.confirm_caller(request, caller, password, database, grace)
 
   // They leave their seasons in the same change, so that no night can find them still hiring.
   database.write(request, caller, (state, tx) => {
