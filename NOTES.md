@@ -45,7 +45,7 @@
 - A host who has left is an outsider, so from then on nobody gets that season's progress.
 - An offer that she declined still counts for `last_move_on`.
 - The id is the invitation. Whoever has it may join before the start, and may be told that the season
-  is full or has started. The host can't remove a team.
+  is full or has started. The host can't remove anyone else's team.
 - If the host leaves before the start, the season is called off. After the start it lasts until its
   last member leaves. A team whose recruiter left keeps its hires, its live offers run their course,
   and it counts as ready. So if every recruiter leaves, the remaining nights pass at once, and the

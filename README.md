@@ -78,6 +78,7 @@ logging out ignore the header.
 | `GET /seasons` | Lists the seasons that you host or play |
 | `GET /seasons/:id` | The day, the next nightfall, the companies and their hires |
 | `POST /seasons/:id/teams` | Joins with a team, before the start. The host may too |
+| `DELETE /seasons/:id/teams/me` | Gives up your team, before the start |
 | `POST /seasons/:id/start` | The host starts day 1 |
 | `GET /seasons/:id/candidates` | Résumés, and who is still looking |
 | `GET /seasons/:id/desk` | Your needs, hours, panel, notes and offers. The next four return it too |
@@ -91,6 +92,13 @@ logging out ignore the header.
 | `GET /seasons/:id/debrief` | The debrief, which opens with the review |
 | `GET /seasons/:id/debrief/:candidate` | Her side of the story, likewise |
 | `DELETE /seasons/:id/me` | Leaves the season |
+
+### Giving up a team
+
+Before the start, `DELETE /seasons/:id/teams/me` removes your team and gives 204, and later teams move
+up a number. A host stays the host, and may join again. For anyone else it's the same as leaving. A
+host with no team gets `not_playing`, every member gets `already_started` after the start, and an
+outsider gets the same 404 as for a season that doesn't exist.
 
 ## The teams' progress
 
@@ -113,7 +121,8 @@ one whose recruiter left. Each has:
 
 **To coach, host without joining.** No player sees a rival's interviews or open offers during a season.
 So until it's over, a host who has a team gets their own in full, and only `team`, `recruiter`,
-`is_ready` and `company` for the others.
+`is_ready` and `company` for the others. A host who joined by mistake can give up the team before the
+start.
 
 ## The debrief
 
@@ -183,6 +192,8 @@ It's refused exactly as the review is, whatever her number. After that, an unkno
   canceling an interview, or making or taking back an offer. `Game.is_fair` in src/game.stet says
   what's fair. An interview or an offer is recorded as it was asked for.
 - A member's move leaves every other team's interviews and offers alone.
+- A recruiter can give up their team before the start, and never after it. That removes just their
+  team, and leaves the host and the order of the others as they were.
 - A day doesn't wait for its time to run out once every recruiter is ready or has left. The exception is
   a season that an older release saved in that state, which waits for its next nightfall.
 

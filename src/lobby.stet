@@ -14,6 +14,7 @@ pub fn add_routes(edit router: http.Router<Text>) {
   router.read("GET /seasons", list)
   router.read("GET /seasons/:id", show)
   router.write("POST /seasons/:id/teams", join)
+  router.write("DELETE /seasons/:id/teams/me", give_up_team)
   router.write("POST /seasons/:id/start", start)
   router.write("DELETE /seasons/:id/me", leave)
 }
@@ -42,6 +43,13 @@ fn join(caller: SignedIn<Text>, request: Request, id: Str) -> Response {
   database.write(request, caller, (state, tx) => {
     state.join_season(tx, id)
     Created(replies.show_season(state, caller.id, id)).respond()
+  })
+}
+
+fn give_up_team(caller: SignedIn<Text>, request: Request, id: Str) -> Response {
+  database.write(request, caller, (state, tx) => {
+    _ = state.change_season(tx, id, season => season.give_up_team(tx.user_id))
+    http.empty(204)
   })
 }
 

@@ -79,6 +79,76 @@ test "a season is called off if its host leaves before it starts" with scenarios
   })
 }
 
+test "a host gives up their team before the start, and coaches the teams that move up"
+    with scenarios {
+  with_server(() => {
+    (hal, ann, bob) = (sign_up("hal"), sign_up("ann"), sign_up("bob"))
+    stranger = sign_up("stranger")
+    season = host_season(hal)
+    for team in [hal, ann, bob] { expect team.post("{season}/teams", "").status() == 201 }
+    own_team = "{season}/teams/me"
+    missing = stranger.delete("/seasons/unknown/teams/me")
+    expect missing.status() == 404
+    expect_same(stranger.delete(own_team), missing)
+
+    expect hal.delete(own_team).status() == 204
+    page = hal.get(season)
+    expect page.json_at("you_host") == "true" and not page.contains("your_team")
+    expect page.json_at("teams")
+      == `[{"team":0,"recruiter":"ann","is_ready":false},`
+        + `{"team":1,"recruiter":"bob","is_ready":false}]`
+    expect hal.delete(own_team).text_at("error") == "not_playing"
+    expect_same(stranger.delete(own_team), missing)
+
+    started = hal.post("{season}/start", "")
+    for team in 0..2 {
+      expect hal.get("{season}/progress").int_at("teams.{team}.hours_left") == 40
+    }
+
+    for member in [hal, ann] {
+      expect member.delete(own_team).text_at("error") == "already_started"
+    }
+
+    expect_same(stranger.delete(own_team), missing)
+    expect_same(hal.get(season), started)
+  })
+}
+
+test "whoever gives up their team may join again, and meanwhile only a host is still a member"
+    with scenarios {
+  with_server(() => {
+    (hal, ann) = (sign_up("hal"), sign_up("ann"))
+    season = host_season(hal)
+    for team in [hal, ann] { expect team.post("{season}/teams", "").status() == 201 }
+    expect ann.delete("{season}/teams/me").status() == 204
+    expect ann.get(season).status() == 404 and ann.get("/seasons").int_at("seasons.size") == 0
+
+    expect hal.delete("{season}/teams/me").status() == 204
+    expect hal.post("{season}/start", "").text_at("error") == "no_teams"
+    for seat, team in [ann, hal] {
+      expect team.post("{season}/teams", "").int_at("your_team") == seat
+    }
+  })
+}
+
+test "a team that's given up as the season starts is gone, or else plays" with scenarios {
+  with_server(() => {
+    (hal, ann, bob) = (sign_up("hal"), sign_up("ann"), sign_up("bob"))
+    season = host_season(hal)
+    for team in [ann, bob] { expect team.post("{season}/teams", "").status() == 201 }
+    (started, gave_up) = simulate(
+      only: [],
+      () => tasks.all(
+        () => hal.post("{season}/start", "").status(),
+        () => ann.delete("{season}/teams/me").status(),
+      ),
+    )
+
+    outcome = (gave_up, ann.get("{season}/desk").status(), bob.get(season).int_at("your_team"))
+    expect started == 200 and outcome is (204, 404, 0) | (409, 200, 1)
+  })
+}
+
 test "when nine ask to join at once, eight get a team" with scenarios {
   with_server(() => {
     recruiters = List.filled_by(9, i => sign_up("recruiter{i}"))
@@ -414,6 +484,7 @@ test "a rival can't tell whom a team has made an offer" with scenarios {
 
     _ = worlds.secretly(owner: ann, outsiders: [bo, anonymous()], () => offer(ann, season, 0, 9))
     _ = host_season(bo)
+    expect bo.delete("{season}/teams/me").status() == 409
     expect offer(bo, season, 0, 9).status() == 200
     expect bo.delete("{season}/offers/0").status() == 200
   })
@@ -547,6 +618,7 @@ const all_pages = pages_for_members + ["/progress"]
 
 // Plays on to the last day, while the onlookers look at these pages each morning.
 fn Class.watch_from(self, first: Int, pages: [Text] = all_pages) {
+  for onlooker in @onlookers() { _ = onlooker.delete("{@season}/teams/me") }
   for today in first..21 {
     for onlooker in @onlookers() {
       for page in pages { _ = onlooker.get(@season + page) }
@@ -933,7 +1005,10 @@ test "whatever fails, nobody is still in a season once told that their account i
 fn set_up_customer(name: Str) -> Customer {
   (owner, spare) = (sign_up(name), log_in(name))
   settings = json.object().put("title", name).put("openings", 1).finish()
-  _ = host_season(owner, settings)
+  lobby = host_season(owner, settings)
+  expect owner.post("{lobby}/teams", "").status() == 201
+  expect owner.delete("{lobby}/teams/me").status() == 204
+
   finished = start_season([owner], settings)
   for today in 1..=21 { expect ready(owner, finished, today).status() == 200 }
 

@@ -99,6 +99,19 @@ pub fn Season.leave(edit self, member: Str, now: Moment) {
   }
 }
 
+// Later teams move up a number. Unlike leaving, this keeps a host as the host.
+pub fn Season.give_up_team(edit self, member: Str) {
+  // Before the start a recruiter can give up their own team, and that's all that changes.
+  claim if old @game is none and (old self).seat_of(member) is some(seat) {
+    succeeds and self == Season { ..old self, teams: (old @teams).without(seat) }
+  } else {
+    fails and self == old self
+  }
+
+  if @game is not none { fail Refusal.already_started }
+  _ = @teams.remove(@player_seat(member))
+}
+
 // A season that hasn't started needs its host. After that, it lasts while anyone is left.
 pub fn Season.is_abandoned(self) -> Bool {
   if @game is none { @host is none } else { @members().is_empty() }
