@@ -48,6 +48,31 @@ test "a season's settings have to be in range" with scenarios {
   })
 }
 
+fn expect_title_refused(host: TestClient, title: Str) {
+  reply = host.post("/seasons", json.object().put("title", title).finish())
+  expect reply.status() == 400
+  expect reply.text_at("error") == "bad_request" and reply.text_at("field") == "title"
+}
+
+fn expect_title_kept(host: TestClient, title: Str) {
+  reply = host.post("/seasons", json.object().put("title", title).finish())
+  expect reply.status() == 201 and reply.text_at("title") == title
+  expect host.get("/seasons/{reply.text_at("id")}").text_at("title") == title
+}
+
+test "a blank or garbled title is refused, and any other is kept as it was sent" with scenarios {
+  with_server(() => {
+    ann = sign_up("ann")
+    for title in ["   ", "\u{a0}\u{3000}", "a\nb", "a\tb", "\u{1b}[2J", "a\u{85}b"] {
+      expect_title_refused(ann, title)
+    }
+
+    expect_title_refused(ann, "é".repeat(81))
+    expect stored_rows("seasons").is_empty()
+    for title in [" Spring ", "Frühling 春 🌱"] { expect_title_kept(ann, title) }
+  })
+}
+
 // Returns the new season's path.
 fn host_season(host: TestClient, body: Str = `{"title":"Spring"}`) -> Text {
   id = host.post("/seasons", body).text_at("id")
