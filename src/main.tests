@@ -73,6 +73,45 @@ test "a blank or garbled title is refused, and any other is kept as it was sent"
   })
 }
 
+// Unicode's White_Space characters, apart from those that are controls too.
+const spaces: List<Int> = [
+  0x20, 0xa0, 0x1680, 0x2000, 0x2001, 0x2002, 0x2003, 0x2004, 0x2005, 0x2006, 0x2007, 0x2008,
+  0x2009, 0x200a, 0x2028, 0x2029, 0x202f, 0x205f, 0x3000,
+]
+
+type SpaceAt = Int where 0 <= it < 19
+type Punctuation = Int where 0x2000 <= it <= 0x206f
+
+// A title is drawn mostly from where the spaces and the controls are.
+type TitleChar = space(SpaceAt) | latin(u8) | punctuation(Punctuation) | other(Char)
+
+fn TitleChar.char(self) -> Char {
+  match self {
+    :space(at) => Char.of(u32(spaces[at])) else panic("a space is a character")
+    :latin(byte) => Char(byte)
+    :punctuation(code) => Char.of(u32(code)) else panic("that block has no surrogates")
+    :other(char) => char
+  }
+}
+
+test "a title is kept just if it has something other than white space, and no control character" (
+  drawn: [TitleChar; 3],
+) with scenarios {
+  with_server(() => {
+    ann = sign_up("ann")
+    var title = ""
+    for one in drawn {
+      title.push_char(one.char())
+      codes = title.char_list().map(char => Int(char))
+      if codes.all(code => spaces.has(code)) or codes.any(code => code is 0..=0x1f | 0x7f..=0x9f) {
+        expect_title_refused(ann, title)
+      } else {
+        expect_title_kept(ann, title)
+      }
+    }
+  })
+}
+
 // Returns the new season's path.
 fn host_season(host: TestClient, body: Str = `{"title":"Spring"}`) -> Text {
   id = host.post("/seasons", body).text_at("id")
