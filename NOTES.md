@@ -34,6 +34,7 @@
 ## Other rules
 - One account runs one team.
 - For `DELETE /me`, a `password` that's empty or isn't text is a wrong one, and a null is none.
+- In a title, white space is what Unicode calls White_Space. A zero-width character isn't.
 - A season is 21 days of play, whose length the host picks.
 - A company prefers by true fit, and never anyone at or below its bar.
 - Offers have no salary, and can't be withdrawn once she has seen them.

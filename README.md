@@ -93,6 +93,12 @@ logging out ignore the header.
 | `GET /seasons/:id/debrief/:candidate` | Her side of the story, likewise |
 | `DELETE /seasons/:id/me` | Leaves the season |
 
+### Titles
+
+A title has 1 to 80 characters. One that's all white space, or has a control character (U+0000 to
+U+001F, or U+007F to U+009F), gets 400 `bad_request` with `field` `title`. Any other is kept exactly as
+sent. A season that was saved with such a title keeps it.
+
 ### Giving up a team
 
 Before the start, `DELETE /seasons/:id/teams/me` removes your team and gives 204, and later teams move
@@ -278,7 +284,7 @@ it), and nobody is in more than 100 seasons.
   rivals at night, and that the other routes keep the secrets. Three tests play all 21 days through
   the routes in two worlds with different secrets, and compare what a rival, the host and a stranger
   are sent. In one, the host is a rival too.
-- That a wrong password never deletes an account.
+- That a wrong password never deletes an account, and which titles are refused.
 - The limit of 2,000 keys, which the server library enforces.
 - That moves and nights survive races, crashes and a failing disk. test/run.stet plays the largest
   season against the built server.

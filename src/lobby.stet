@@ -1,6 +1,7 @@
 // The routes for hosting, finding, joining, starting and leaving a season.
 import codec
 import json { Json }
+import unicode
 import server/http { Created, Request, Response, SignedIn }
 import server/verbs { Verbs }
 import ./cast { Openings }
@@ -19,7 +20,12 @@ pub fn add_routes(edit router: http.Router<Text>) {
   router.write("DELETE /seasons/:id/me", leave)
 }
 
-data NewSeason is Json { title: Title, openings: Openings = 3, day_minutes: DayMinutes = 1440 }
+// This is stricter than the stored type, which still has to read the titles of older seasons.
+type NewTitle = Title
+  where not unicode.trim(it).is_empty() and not it.has_controls(),
+    "can't be all white space or have a control character"
+
+data NewSeason is Json { title: NewTitle, openings: Openings = 3, day_minutes: DayMinutes = 1440 }
 
 fn host(caller: SignedIn<Text>, request: Request, new: NewSeason) -> Response {
   // The id is also the invitation, so it mustn't be guessable.

@@ -599,11 +599,17 @@ fn game_for_two() -> Game {
 
 const one_candidate = 2
 const two_teams = 3
+const old_title = 4
 
 const rig_route = "POST /seasons/:id/rig/:world"
 
 fn rig(caller: http.SignedIn<Text>, request: http.Request, id: Str, world: Int) -> http.Response {
   database.write(request, caller, (state, tx) => {
+    if world == old_title {
+      _ = state.change_season(tx, id, season => seasons.retitle(edit season, "a\nb"))
+      return http.empty(204)
+    }
+
     game = if world == one_candidate {
       game_with_one_candidate()
     } else if world == two_teams {
@@ -764,6 +770,22 @@ test "on no day can a team with no notes, or the host, tell the truth about anyo
     },
     except: [rig_route],
   )
+}
+
+test "a season that was saved with a garbled title keeps it, and can be played to its end"
+    with scenarios {
+  with_rigged_server(() => {
+    class = start_class()
+    expect class.host.post("{class.season}/rig/{old_title}", "").status() == 204
+    class.pass_nights(1, 1)
+    kill()
+    start([])
+    expect class.host.get("/seasons").text_at("seasons.0.title") == "a\nb"
+
+    class.pass_nights(2, 21)
+    page = class.host.get(class.season)
+    expect page.text_at("phase") == "over" and page.text_at("title") == "a\nb"
+  })
 }
 
 test "after the last night, every member is sent the same review, and a stranger none"
