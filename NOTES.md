@@ -1,12 +1,7 @@
 # Notes
 
 ## Open questions
-- **What should a host who also has a team see of the others' progress?** The progress ticket shows
-  the host every team's interviews and live offers. But the host may play, and rule 7, which the ticket
-  doesn't name, keeps those from a rival. Rule 7 is kept. Until the season is over, such a host gets
-  their own team in full, and of each rival only `team`, `recruiter`, `is_ready` and `company`. The
-  hours, free openings and last move are left out too, since they tell of interviews and offers. The
-  owner could instead relax rule 7 for hosts, or stop hosts from joining.
+None.
 
 ## Rules that must always hold
 1. Whoever leaves, a candidate accepts at most one offer, and a hire is never undone.
@@ -16,7 +11,8 @@
 5. No offer is still open after its deadline.
 6. No team spends more interview hours than it has.
 7. Until the season is over, nobody is shown the truth about a candidate or an interviewer, or a
-   rival's interviews and open offers. People outside a season see nothing of it.
+   rival's interviews and open offers. That holds for a host who plays. People outside a season see
+   nothing of it.
 8. No candidate holds or declines an offer in order to wait for a company whose recruiter has left.
 9. The review never blames a note that put her on the right side of the bar.
 10. The par hires give nobody two jobs, overfill no company, and leave no missed match.

@@ -16,7 +16,7 @@ seed, by a generator that isn't made to resist an attack.
 
 It listens on 127.0.0.1:8080 and saves to data/. `HOST`, `PORT` and `DATA` change those.
 
-This plays a short season alone, with curl and Python:
+This plays a short season alone, with curl and Python, so its host joins as the only team:
 
 ```sh
 field() { python3 -c "import json, sys; print(json.load(sys.stdin)['$1'])"; }
@@ -61,12 +61,19 @@ api $season/review
 ## Routes
 
 `POST /join` and `POST /login` take `{name, password}`, and return the `token` that the routes below
-need as a bearer. `POST /logout` ends a session. Teams, candidates and interviewers are numbered from 0.
-A refusal is `{error, message}`, and a write that repeats an `Idempotency-Key` header isn't made twice.
+need as a bearer. `POST /logout` ends a session. It also ends 30 days after its login, even in
+mid-season, and you then log in again. A password can't be reset. Teams, candidates and interviewers
+are numbered from 0, and a refusal is `{error, message}`.
 
 `DELETE /me` takes `{password}`, deletes the account, and leaves all its seasons. A wrong password gets
 403 `bad_password` and changes nothing, however new the session. Sending none works for a session's
 first ten minutes, and after that gets the same 403.
+
+**Leaving is final.** Whoever leaves a season that has started can't come back, and never gets its
+progress, review or debrief. A host who leaves before the start calls it off for everyone.
+
+A write that repeats an `Idempotency-Key` header isn't made twice. It gets its first reply, even after
+you've left the season, or 409 `already_done` if memory was too short to keep that reply.
 
 An account may have 2,000 keys in a day, and each is kept for 24 hours. A write with a further new key
 gets 429 and changes nothing. Repeats and writes without a key still work. Joining, logging in and
@@ -91,7 +98,7 @@ logging out ignore the header.
 | `GET /seasons/:id/review` | The review, after the 21st night |
 | `GET /seasons/:id/debrief` | The debrief, which opens with the review |
 | `GET /seasons/:id/debrief/:candidate` | Her side of the story, likewise |
-| `DELETE /seasons/:id/me` | Leaves the season |
+| `DELETE /seasons/:id/me` | Leaves the season, for good once it has started |
 
 ### Titles
 

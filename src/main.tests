@@ -1177,6 +1177,27 @@ test "no wrong password deletes an account, however it's sent and however old th
   })
 }
 
+test "a session ends 30 days after its login, however much it's used" with scenarios {
+  with_server(() => {
+    ann = sign_up("ann")
+    wait(29 * day)
+    expect ann.get("/seasons").status() == 200
+    wait(day + 1m)
+    expect ann.get("/seasons").status() == 401
+    expect log_in("ann").get("/seasons").status() == 200
+  })
+}
+
+test "a repeated key gets its first reply, even after leaving the season" with scenarios {
+  with_server(() => {
+    (ann, bo) = (sign_up("ann"), sign_up("bo"))
+    season = start_season([ann, bo])
+    first = keyed_move(bo, season, 0)
+    expect first.status() == 200 and bo.delete("{season}/me").status() == 204
+    expect_same(keyed_move(bo, season, 0), first)
+  })
+}
+
 // Books an interview if the number is even, and otherwise cancels it. Each number has its own key.
 fn keyed_move(team: TestClient, season: Str, number: Int) -> Reply {
   keyed = team.with_header("idempotency-key", "key {number}")
