@@ -49,9 +49,12 @@ fn start_season(member: web.Client, day_minutes: Int = 1440) -> Text? {
   id
 }
 
+// One refusal may come from a passing spike in memory, so this goes on until a refusal lasts.
 fn fill_memory(members: [web.Client]) {
   for member in members {
-    for _ in 0..100 {
+    for _ in 0..50 {
+      if start_season(member) is not none { continue }
+      _ = tasks.sleep(1s)
       if start_season(member) is none { return }
     }
   }
@@ -63,7 +66,7 @@ fn main() {
   url = settings.url("URL") else panic("URL isn't set")
   server = start()
   ann = sign_up(url, "ann")
-  others = List.filled_by(200, at => sign_up(url, "recruiter{at}"))
+  others = List.filled_by(300, at => sign_up(url, "recruiter{at}"))
   id = start_season(ann, day_minutes: 1) else panic("an empty server has room")
 
   fill_memory(others)
@@ -72,7 +75,7 @@ fn main() {
   if ann.get_json<Page>("/seasons/{id}").day != today { panic("a day ended with no room") }
 
   // These are a few percent of the seasons.
-  for leaver in others[..6] { _ = leaver.request("/me", web.Request { method: "DELETE" }) }
+  for leaver in others[..12] { _ = leaver.request("/me", web.Request { method: "DELETE" }) }
   _ = tasks.sleep(5s)
   if ann.get_json<Page>("/seasons/{id}").day != today + 1 { panic("not just one day ended") }
   if post(ann, "/seasons/{id}/interviews", `{"candidate":0,"interviewer":0}`) is none {
