@@ -32,7 +32,6 @@ None.
 - For `DELETE /me`, a `password` that's empty or isn't text is a wrong one, and a null is none.
 - In a title, white space is what Unicode calls White_Space. A zero-width character isn't.
 - A season is 21 days of play, whose length the host picks.
-- A company prefers by true fit, and never anyone at or below its bar.
 - Offers have no salary, and can't be withdrawn once she has seen them.
 - She may say that she prefers another offer, but not whose, which only her story tells once the
   season is over. Rule 7 is about what's shown, and a team may draw conclusions from its own notes and
@@ -55,16 +54,10 @@ None.
 - A team interviews a candidate at most once a day, and has at most one live offer to her. It may
   make another once she has declined.
 - Of two offers that a candidate likes equally, she keeps the earlier.
-- In the review, a team *missed* anyone above its bar whom it would rather have than an empty opening
-  or one of its hires, whether or not she'd have come. A tie on either side isn't a missed match.
-- A note *misled* its team only if its fit was 10 or more off. It `talked_up` if it was above 50, her
-  true fit is 50 or less, and an offer followed. It `talked_down` if it was 50 or less, on someone the
-  team missed and made no offer, and on a later day she was still looking and it had a free opening.
-  That goes for finished seasons too. For an answer that was saved without its night, the review
-  assumes that a decline came at once, and a hire as late as it could.
+- For an answer that was saved without its night, the review assumes that a decline came at once, and
+  a hire as late as it could.
 - The debrief judges `no_chance` and `met_too_late` by that same assumption, and her story leaves out
   `answered_on`.
-- The review lists teams with the same score in the order they joined.
 - A story is refused as the review is before her number is looked at. After that, anything that isn't
   a candidate's number gets `no_such_candidate`, even if it's negative, huge or not a number.
 - An offer that was taken back, or an interview that was canceled, counts for nothing in the debrief.

@@ -137,9 +137,45 @@ So until it's over, a host who has a team gets their own in full, and only `team
 `is_ready` and `company` for the others. A host who joined by mistake can give up the team before the
 start.
 
+## The review
+
+The review is the point of the game, since it tells each team the truth behind its notes. It opens after
+the 21st night, and every member gets the same one. Until then a member gets `not_started` or
+`not_over`, and an outsider always gets the same 404 as for a season that doesn't exist.
+
+It gives `{teams, missed_matches}`. The teams are listed by score, highest first, and then in the order
+they joined. Each has `team`, `company`, `score` and three lists:
+
+- **`hired`** has `{candidate, name, true_fit, notes_said}` for each hire. `notes_said` is the fit that
+  each of the team's notes gave her, oldest first.
+- **`missed`** has the people whom the team should have wanted, best first. A company prefers by true
+  fit, and never wants anyone at or below its bar. So a team *missed* someone if it didn't hire her, her
+  true fit is above 50, and it ended with an empty opening or with a hire whose fit is lower. That holds
+  whether or not she'd have come. Each has the fields of a hire, and these:
+  - `would_have_come` says whether she likes the company more than her old job, and more than any job
+    that she took.
+  - `hired_by` names the company that hired her, if one did.
+  - `why` is `never_interviewed`, or `no_offer` if the team met her and made none. Otherwise it's what
+    became of the team's last offer: `not_interested`, `preferred_another_offer` or `offer_ran_out`.
+- **`interviewers`** has each one's `name`, `harshness` (the points that they take off every score),
+  `blind_spot`, number of `notes`, and the notes that `misled` the team, as
+  `{day, name, said, true_fit, effect}`.
+
+A note *misled* its team if its fit was 10 or more off, it put her on the wrong side of the bar, and the
+team followed its advice. Its `effect` says which way:
+
+| Effect | The note said | Her true fit | What followed |
+|-|-|-|-|
+| `talked_up` | Above 50 | 50 or less | The team made her an offer on a later day |
+| `talked_down` | 50 or less | Above 50 | The team missed her and never made her an offer, though on a later morning she was still looking and it had a free opening |
+
+A *missed match* is a company and a candidate who would both have preferred each other: it missed her,
+and she'd have come. A tie on either side doesn't count. `missed_matches` lists every such pair, as
+`{team, company, candidate, name, true_fit, hired_by}`.
+
 ## The debrief
 
-It says what to do differently. It's refused exactly as the review is, and every member gets the same
+The debrief says what to do differently. It's refused exactly as the review is, and every member gets the same
 one. It gives `{teams}`, by score less par, highest first, and then by team number. Each has `team`,
 `company`, `score` and the fields below. A person is `{candidate, name, true_fit}`.
 
