@@ -52,8 +52,8 @@ api $season/review
   companies with the perk that she `cares_about`.
 - **Still hiring.** A company is hiring until its hires fill its openings, or its recruiter leaves the
   season or deletes their account. That counts from the next night, even one that the leaving brings on.
-- **Nights** fall when the day's time is up, or as soon as every team is ready. New candidates
-  arrive until day 12.
+- **Nights** fall when the day's time is up, or as soon as every team is ready. Each day is timed from
+  the night before. New candidates arrive until day 12.
 - **Outages.** While the server is down, or its disk or memory has no room for a booking, the clock
   ends no day. Afterwards an overdue day ends, and the next is timed from then. Memory is full at three
   quarters of `STET_MEMORY`, and even then a night falls if every team is ready.
@@ -126,7 +126,7 @@ one whose recruiter left. Each has:
 - **`team`, `recruiter` and `is_ready`,** as on the season's page, and **`company`,** its name.
 - **`hours_left` and `free_openings`,** as on its desk.
 - **`last_move_on`:** the latest day on which it booked an interview or made an offer, left out if
-  there's none. One that was canceled or taken back doesn't count.
+  there's none. An offer that she declined counts, but a move that was canceled or taken back doesn't.
 - **`interviews_today`:** `{candidate, name, interviewer, hours}`, with the interviewer's name, in the
   order booked.
 - **`live_offers`:** `{candidate, name, made_on, deadline, status}`, for each offer that's `sent` or
@@ -221,8 +221,8 @@ and, oldest first:
   desk. `answered_on` is the night when she accepted or declined, and is left out if an older save
   lacks it.
 
-It's refused exactly as the review is, whatever her number. After that, an unknown number gets
-`no_such_candidate`.
+It's refused exactly as the review is, whatever her number. After that, anything that isn't a
+candidate's number gets `no_such_candidate`, even if it's negative, huge or not a number.
 
 ## How we know it's right
 
