@@ -34,7 +34,6 @@ None.
   started.
 - Rule 7 is about what's shown, and a team may draw conclusions from its own notes and answers. She may
   say that she prefers another offer, but only her story tells whose.
-- The host can't remove anyone else's team.
 - Nobody can choose or see a season's seed.
 - A started season lasts until its last member leaves, and nobody takes over from a host who has left.
 - A team whose recruiter left keeps its hires, its live offers run their course, and it counts as

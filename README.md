@@ -224,6 +224,17 @@ and, oldest first:
 It's refused exactly as the review is, whatever her number. After that, anything that isn't a
 candidate's number gets `no_such_candidate`, even if it's negative, huge or not a number.
 
+## Limits
+
+- The host can't remove a team, even an idle one, and can't end a day. So one recruiter who is never
+  ready makes every day run its full length.
+- One name can look like another. `Ann` is refused once `ann` is taken, but the same name with a
+  Cyrillic first letter isn't, and a name is all that a host sees of who joined.
+- An account may be in 100 seasons, finished ones included. Hosting or joining another gets 409
+  `conflict`.
+- While memory is full, someone in very many large seasons may get 503 for their list of seasons and
+  507 for deleting their account, until they've left some.
+
 ## How we know it's right
 
 **Proved about play:**
