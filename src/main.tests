@@ -13,18 +13,12 @@ import server/verbs { Verbs }
 import ./cast { Candidate }
 import ./game { Game }
 import ./samples
+import ./scenes/steps {
+  expect_same, host_season, interview, log_in, offer, ready, sign_up, start_season,
+}
 import ./season as seasons
 
 fn with_server(scenario: fn()) { scenarios.run(main, scenario) }
-
-fn sign_up(name: Str) -> TestClient {
-  as_user(name).with_login(anonymous().post("/join", "name={name}&password={name}+password", :form))
-}
-
-fn log_in(name: Str) -> TestClient {
-  as_user(name)
-    .with_login(anonymous().post("/login", "name={name}&password={name}+password", :form))
-}
 
 test "a season is saved once for each idempotency key, and survives a crash" with scenarios {
   with_server(() => {
@@ -112,12 +106,6 @@ test "a title is kept just if it has something other than white space, and no co
   })
 }
 
-// Returns the new season's path.
-fn host_season(host: TestClient, body: Str = `{"title":"Spring"}`) -> Text {
-  id = host.post("/seasons", body).text_at("id")
-  "/seasons/{id}"
-}
-
 test "whoever has a season's id may join it once, and sees it until they leave" with scenarios {
   with_server(() => {
     (ann, bo) = (sign_up("ann"), sign_up("bo"))
@@ -136,8 +124,7 @@ test "whoever has a season's id may join it once, and sees it until they leave" 
 test "a season is called off if its host leaves before it starts" with scenarios {
   with_server(() => {
     (ann, bo) = (sign_up("ann"), sign_up("bo"))
-    season = host_season(ann)
-    expect bo.post("{season}/teams", "").status() == 201
+    season = host_season(ann, [bo])
     expect ann.delete("{season}/me").status() == 204
     expect bo.get(season).status() == 404 and stored_rows("seasons").is_empty()
   })
@@ -148,8 +135,7 @@ test "a host gives up their team before the start, and coaches the teams that mo
   with_server(() => {
     (hal, ann, bob) = (sign_up("hal"), sign_up("ann"), sign_up("bob"))
     stranger = sign_up("stranger")
-    season = host_season(hal)
-    for team in [hal, ann, bob] { expect team.post("{season}/teams", "").status() == 201 }
+    season = host_season(hal, [hal, ann, bob])
     own_team = "{season}/teams/me"
     missing = stranger.delete("/seasons/unknown/teams/me")
     expect missing.status() == 404
@@ -182,8 +168,7 @@ test "whoever gives up their team may join again, and meanwhile only a host is s
     with scenarios {
   with_server(() => {
     (hal, ann) = (sign_up("hal"), sign_up("ann"))
-    season = host_season(hal)
-    for team in [hal, ann] { expect team.post("{season}/teams", "").status() == 201 }
+    season = host_season(hal, [hal, ann])
     expect ann.delete("{season}/teams/me").status() == 204
     expect ann.get(season).status() == 404 and ann.get("/seasons").int_at("seasons.size") == 0
 
@@ -198,8 +183,7 @@ test "whoever gives up their team may join again, and meanwhile only a host is s
 test "a team that's given up as the season starts is gone, or else plays" with scenarios {
   with_server(() => {
     (hal, ann, bob) = (sign_up("hal"), sign_up("ann"), sign_up("bob"))
-    season = host_season(hal)
-    for team in [ann, bob] { expect team.post("{season}/teams", "").status() == 201 }
+    season = host_season(hal, [ann, bob])
     (started, gave_up) = simulate(
       only: [],
       () => tasks.all(
@@ -225,14 +209,6 @@ test "when nine ask to join at once, eight get a team" with scenarios {
   })
 }
 
-// Starts a season that the first team hosts, and returns its path.
-fn start_season(teams: [TestClient], body: Str = `{"title":"Spring"}`) -> Text {
-  season = host_season(teams[0], body)
-  for team in teams { expect team.post("{season}/teams", "").status() == 201 }
-  expect teams[0].post("{season}/start", "").text_at("phase") == "playing"
-  season
-}
-
 test "only the host starts a season, once it has a team, and then nobody joins" with scenarios {
   with_server(() => {
     (ann, bo) = (sign_up("ann"), sign_up("bo"))
@@ -256,9 +232,7 @@ test "every season has its own candidates and panels" with scenarios {
     (host, ann) = (sign_up("host"), sign_up("ann"))
     var pools = Set<Text>(), harshest = Set<Int?>(), blind_spots = Set<Text>()
     for _ in 0..40 {
-      season = host_season(host)
-      expect ann.post("{season}/teams", "").status() == 201
-      expect host.post("{season}/start", "").status() == 200
+      season = start_season(host, [ann])
       pools.add(host.get("{season}/candidates").body)
 
       // The season plays out once she has left, and its review shows the panel.
@@ -279,7 +253,7 @@ test "a started season outlasts its host, and is deleted when its last member le
     with scenarios {
   with_server(() => {
     (ann, bo) = (sign_up("annabel"), sign_up("bo"))
-    season = start_season([ann, bo])
+    season = start_season(ann, [ann, bo])
     expect ann.delete("/me").status() == 204
     expect becomes_true(1m, () => not bo.get(season).contains("annabel"))
     expect bo.get(season).int_at("your_team") == 1
@@ -291,8 +265,7 @@ test "a started season outlasts its host, and is deleted when its last member le
 test "someone who joins as the season starts has a company, or is refused" with scenarios {
   with_server(() => {
     (ann, bo) = (sign_up("ann"), sign_up("bo"))
-    season = host_season(ann)
-    expect ann.post("{season}/teams", "").status() == 201
+    season = host_season(ann, [ann])
     statuses = simulate(only: [], () => tasks.map_index(2, i => {
       if i == 0 {
         ann.post("{season}/start", "").status()
@@ -306,21 +279,11 @@ test "someone who joins as the season starts has a company, or is refused" with 
   })
 }
 
-fn interview(team: TestClient, season: Str, candidate: Int, interviewer: Int = 0) -> Reply {
-  body = json.object().put("candidate", candidate).put("interviewer", interviewer).finish()
-  team.post("{season}/interviews", body)
-}
-
-fn offer(team: TestClient, season: Str, candidate: Int, deadline: Int) -> Reply {
-  body = json.object().put("candidate", candidate).put("deadline", deadline).finish()
-  team.post("{season}/offers", body)
-}
-
 test "a team books and cancels interviews, and can't make an offer before it has a note"
     with scenarios {
   with_server(() => {
     (ann, bo) = (sign_up("ann"), sign_up("bo"))
-    season = start_season([ann, bo])
+    season = start_season(ann, [ann, bo])
     booked = interview(bo, season, 3, interviewer: 2)
     expect booked.int_at("hours_left") == 39 and booked.int_at("panel.2.free_hours") == 1
     expect ann.get("{season}/desk").int_at("hours_left") == 40
@@ -338,21 +301,15 @@ test "a team books and cancels interviews, and can't make an offer before it has
 test "a host with no team has no desk and no moves" with scenarios {
   with_server(() => {
     (ann, bo) = (sign_up("ann"), sign_up("bo"))
-    season = host_season(ann)
-    expect bo.post("{season}/teams", "").status() == 201
-    expect ann.post("{season}/start", "").status() == 200
+    season = start_season(ann, [bo])
     expect ann.get("{season}/desk").status() == 403 and interview(ann, season, 0).status() == 403
   })
-}
-
-fn ready(team: TestClient, season: Str, today: Int) -> Reply {
-  team.post("{season}/ready", json.object().put("day", today).finish())
 }
 
 test "night falls when every team is ready, and brings the notes" with scenarios {
   with_server(() => {
     (ann, bo) = (sign_up("ann"), sign_up("bo"))
-    season = start_season([ann, bo])
+    season = start_season(ann, [ann, bo])
     expect not interview(ann, season, 0).contains("remark")
     for _ in 0..2 { expect ready(ann, season, 1).int_at("day") == 1 }
     expect ready(bo, season, 1).int_at("day") == 2
@@ -373,9 +330,7 @@ test "a team whose recruiter left is shown as ready, and once all have left the 
     with scenarios {
   with_server(() => {
     (host, ann, bo) = (sign_up("host"), sign_up("ann"), sign_up("bo"))
-    season = host_season(host)
-    for team in [ann, bo] { expect team.post("{season}/teams", "").status() == 201 }
-    expect host.post("{season}/start", "").status() == 200
+    season = start_season(host, [ann, bo])
 
     expect bo.delete("{season}/me").status() == 204
     shown = host.get(season)
@@ -390,7 +345,7 @@ test "night falls by the clock, an outage costs one day at most, and the season 
     with scenarios {
   with_server(() => {
     ann = sign_up("ann")
-    season = start_season([ann], `{"title":"Spring","day_minutes":10}`)
+    season = start_season(ann, [ann], `{"title":"Spring","day_minutes":10}`)
     wait(9m)
     expect ann.get(season).int_at("day") == 1
     wait(2m)
@@ -418,7 +373,7 @@ test "while memory is too full for a booking the clock ends no day, and afterwar
   is_restarted = each(false, true)
   with_server(() => {
     ann = sign_up("ann")
-    season = start_season([ann], `{"title":"Spring","day_minutes":10}`)
+    season = start_season(ann, [ann], `{"title":"Spring","day_minutes":10}`)
     for today in 1..=2 { expect ready(ann, season, today).status() == 200 }
 
     runtime.simulate_memory_shortage(true)
@@ -464,7 +419,7 @@ test "whatever keeps a team from booking, and for however long, it loses at most
   set_time_limit(120s)
   with_server(() => {
     ann = sign_up("ann")
-    season = start_season([ann], `{"title":"Spring","day_minutes":60}`)
+    season = start_season(ann, [ann], `{"title":"Spring","day_minutes":60}`)
     for outage in outages {
       today = ready(ann, season, ann.get(season).int_at("day")).int_at("day")
       if outage.has_booked { expect interview(ann, season, 0).status() == 200 }
@@ -495,7 +450,7 @@ test "whatever keeps a team from booking, and for however long, it loses at most
 test "a night falls when every team is ready, even while memory is full" with scenarios {
   with_server(() => {
     ann = sign_up("ann")
-    season = start_season([ann])
+    season = start_season(ann, [ann])
     runtime.simulate_memory_shortage(true)
     expect interview(ann, season, 0).status() == 507
     expect ready(ann, season, 1).int_at("day") == 2
@@ -505,7 +460,7 @@ test "a night falls when every team is ready, even while memory is full" with sc
 test "of three offers sent at once for one opening, one is made" with scenarios {
   with_server(() => {
     ann = sign_up("ann")
-    season = start_season([ann], `{"title":"Spring","openings":1}`)
+    season = start_season(ann, [ann], `{"title":"Spring","openings":1}`)
     for i in 0..3 {
       expect interview(ann, season, i, interviewer: i).status() == 200
     }
@@ -519,7 +474,7 @@ test "of three offers sent at once for one opening, one is made" with scenarios 
 test "whatever fails, an acknowledged move is kept and a night falls once" with scenarios {
   with_server(() => {
     teams = [sign_up("ann"), sign_up("bo")]
-    season = start_season(teams)
+    season = start_season(teams[0], teams)
     bookings = simulate(() => tasks.map_index(2, i => {
       booking = interview(teams[i], season, 0)
       _ = ready(teams[i], season, 1)
@@ -541,7 +496,7 @@ test "whatever fails, an acknowledged move is kept and a night falls once" with 
 test "a rival can't tell whom a team has made an offer" with scenarios {
   two_worlds.run(with_server, worlds => {
     (ann, bo) = (sign_up("ann"), sign_up("bo"))
-    season = start_season([ann, bo])
+    season = start_season(ann, [ann, bo])
     for team in [ann, bo] {
       expect interview(team, season, 0).status() == 200 and ready(team, season, 1).status() == 200
     }
@@ -655,9 +610,7 @@ data Class { season: Text, host: TestClient, teams: List<TestClient>, stranger: 
 fn start_class(world: Int = 0, host_plays: Bool = false) -> Class {
   teams = ["ann", "bo", "cy"].map(name => sign_up(name))
   host = if host_plays { teams[2] } else { sign_up("host") }
-  season = host_season(host, `{"title":"Spring","openings":1}`)
-  for team in teams { expect team.post("{season}/teams", "").status() == 201 }
-  expect host.post("{season}/start", "").status() == 200
+  season = start_season(host, teams, `{"title":"Spring","openings":1}`)
   expect host.post("{season}/rig/{world}", "").status() == 200
   Class { season, host, teams, stranger: sign_up("stranger") }
 }
@@ -872,10 +825,6 @@ test "the debrief and the stories are refused as the review is, and are the same
   })
 }
 
-fn expect_same(reply: Reply, other: Reply) {
-  expect reply.status() == other.status() and reply.body == other.body
-}
-
 // Checks that only the host gets this season's progress, and returns what they get.
 fn Class.progress(self) -> Reply {
   path = "{@season}/progress"
@@ -891,9 +840,8 @@ fn Class.progress(self) -> Reply {
 test "the host, and nobody else, follows two teams' progress through a season" with scenarios {
   with_rigged_server(() => {
     (host, ann, bo) = (sign_up("host"), sign_up("ann"), sign_up("bo"))
-    season = host_season(host, `{"title":"Spring","openings":2,"day_minutes":10}`)
+    season = host_season(host, [ann, bo], `{"title":"Spring","openings":2,"day_minutes":10}`)
     class = Class { season, host, teams: [ann, bo], stranger: sign_up("stranger") }
-    for team in class.teams { expect team.post("{season}/teams", "").status() == 201 }
     expect class.progress().status() == 409 and class.progress().text_at("error") == "not_started"
 
     expect host.post("{season}/start", "").status() == 200
@@ -983,7 +931,7 @@ test "once her only rival has left, each of a team's offers is accepted or isn't
   with_server(() => {
     (ann, bo) = (sign_up("ann"), sign_up("bo"))
     for _ in 0..5 {
-      season = start_season([ann, bo], `{"title":"Spring","openings":4}`)
+      season = start_season(ann, [ann, bo], `{"title":"Spring","openings":4}`)
       for her in 0..4 {
         expect interview(ann, season, her, interviewer: her).status() == 200
       }
@@ -1074,7 +1022,7 @@ test "whatever fails, nobody is still in a season once told that their account i
     with scenarios {
   with_server(() => {
     (ann, leavers) = (sign_up("ann"), [sign_up("bo"), sign_up("cy")])
-    seasons_played = List.filled_by(2, _ => start_season([ann] + leavers))
+    seasons_played = List.filled_by(2, _ => start_season(ann, [ann] + leavers))
     simulate(() => {
       _ = tasks.map_index(2, i => {
         if leavers[i].delete("/me").end is not :status(204) { return }
@@ -1091,17 +1039,16 @@ test "whatever fails, nobody is still in a season once told that their account i
 fn set_up_customer(name: Str) -> Customer {
   (owner, spare) = (sign_up(name), log_in(name))
   settings = json.object().put("title", name).put("openings", 1).finish()
-  lobby = host_season(owner, settings)
-  expect owner.post("{lobby}/teams", "").status() == 201
+  lobby = host_season(owner, [owner], settings)
   expect owner.delete("{lobby}/teams/me").status() == 204
 
-  finished = start_season([owner], settings)
+  finished = start_season(owner, [owner], settings)
   for today in 1..=21 { expect ready(owner, finished, today).status() == 200 }
 
   // Every season has a candidate 0, so that number isn't any one customer's.
   expect owner.get("{finished}/debrief/0").status() == 200
 
-  season = start_season([owner], settings)
+  season = start_season(owner, [owner], settings)
   expect interview(owner, season, 0).status() == 200
   expect ready(owner, season, 1).status() == 200
   expect offer(owner, season, 0, 9).status() == 200
@@ -1137,7 +1084,7 @@ test "a new session deletes the account with the right password or none, but not
     with scenarios {
   with_server(() => {
     (ann, bob, cat) = (sign_up("ann"), sign_up("bob"), sign_up("cat"))
-    season = start_season([ann])
+    season = start_season(ann, [ann])
     expect_bad_password(ann.call("DELETE", "/me", `{"password":"not the password"}`))
     expect ann.get(season).int_at("your_team") == 0
     expect ann.call("DELETE", "/me", `{"password":"ann password"}`).status() == 204
@@ -1160,7 +1107,7 @@ test "no wrong password deletes an account, however it's sent and however old th
   if guess is :text("ann password") | :form("ann password") { return }
   with_server(() => {
     ann = sign_up("ann")
-    season = start_season([ann])
+    season = start_season(ann, [ann])
     before = ann.get(season)
     wait(1m * age)
 
@@ -1191,7 +1138,7 @@ test "a session ends 30 days after its login, however much it's used" with scena
 test "a repeated key gets its first reply, even after leaving the season" with scenarios {
   with_server(() => {
     (ann, bo) = (sign_up("ann"), sign_up("bo"))
-    season = start_season([ann, bo])
+    season = start_season(ann, [ann, bo])
     first = keyed_move(bo, season, 0)
     expect first.status() == 200 and bo.delete("{season}/me").status() == 204
     expect_same(keyed_move(bo, season, 0), first)
@@ -1209,7 +1156,7 @@ test "an account has 2,000 keys in a day, and a write with one more changes noth
   set_time_limit(120s)
   with_server(() => {
     (ann, bo) = (sign_up("ann"), sign_up("bo"))
-    season = start_season([ann, bo])
+    season = start_season(ann, [ann, bo])
     first = keyed_move(ann, season, 0)
     expect first.status() == 200
     for number in 1..2000 { expect keyed_move(ann, season, number).status() == 200 }
