@@ -9,16 +9,38 @@ import server/scenarios {
   stored_rows, wait,
 }
 import server/two_worlds
-import server/verbs { Verbs }
-import ./cast { Candidate }
-import ./game { Game }
-import ./samples
+import ./scenes/rigged { Class, garble_title, rig, start_class }
 import ./scenes/steps {
   expect_same, host_season, interview, log_in, offer, ready, sign_up, start_season,
 }
-import ./season as seasons
 
 fn with_server(scenario: fn()) { scenarios.run(main, scenario) }
+
+fn with_rigged_server(scenario: fn()) {
+  scenarios.run(() => rigged_main() catch _ { panic("the server failed") }, scenario)
+}
+
+fn rigged_main() -> u8 {
+  with saved_state.Store = database.open() {
+    http.serve(
+      "127.0.0.1",
+      8090,
+      http.Config {},
+      sign_in,
+      http.coded_errors,
+      add_rigged_routes,
+      store: database.upkeep(),
+    )
+  }
+
+  0
+}
+
+// The real routes, and those by which a scene rigs a season.
+fn add_rigged_routes(edit router: http.Router<Text>) {
+  add_routes(edit router)
+  rigged.add_routes(edit router)
+}
 
 test "a season is saved once for each idempotency key, and survives a crash" with scenarios {
   with_server(() => {
@@ -509,120 +531,8 @@ test "a rival can't tell whom a team has made an offer" with scenarios {
   })
 }
 
-// The two worlds have the same names and résumés, but differ in the seed, the candidates' skills
-// and tastes, and the interviewers' flaws. In world 0, a candidate holds an offer from team 0 until
-// its deadline, since she likes the other teams more.
-fn game_in(world: Int) -> Game {
-  her = samples.candidate([10, 20, 30])
-  var cast = samples.with_candidates([her, her, Candidate { ..her, arrives_on: 12 }])
-  if world == 0 { return Game.with_cast(0, cast) }
-
-  for edit person in cast.candidates {
-    person = Candidate {
-      ..samples.candidate([60, -5, 0], fit: 35, settles_on: 15),
-      name: person.name,
-      arrives_on: person.arrives_on,
-      cares_about: :high_pay,
-    }
-  }
-
-  for edit company in cast.companies {
-    for at in 0..4 {
-      company.panel[at].harshness = 7
-      company.panel[at].blind_spot = samples.company(1).panel[3 - at].blind_spot
-    }
-  }
-
-  Game.with_cast(1, cast)
-}
-
-// Her last night is 15, and she likes Bo's company best, then Cy's, then Ann's.
-fn game_with_one_candidate() -> Game {
-  her = samples.candidate([10, 30, 20], settles_on: 15, leaves_on: 15)
-  Game.with_cast(0, samples.with_candidates([her]))
-}
-
-// Two companies with two openings each. Candidate 1 will hold team 0's offer, and 3 will decline
-// it.
-fn game_for_two() -> Game {
-  var people = List.filled(6, samples.candidate([10, 20]))
-  people[3] = samples.candidate([-5, 20])
-  var cast = samples.with_candidates(people, openings: 2)
-  cast.companies.truncate(2)
-  Game.with_cast(0, cast)
-}
-
-const one_candidate = 2
-const two_teams = 3
-const old_title = 4
-
-const rig_route = "POST /seasons/:id/rig/:world"
-
-fn rig(caller: http.SignedIn<Text>, request: http.Request, id: Str, world: Int) -> http.Response {
-  database.write(request, caller, (state, tx) => {
-    if world == old_title {
-      _ = state.change_season(tx, id, season => seasons.retitle(edit season, "a\nb"))
-      return http.empty(204)
-    }
-
-    game = if world == one_candidate {
-      game_with_one_candidate()
-    } else if world == two_teams {
-      game_for_two()
-    } else {
-      game_in(world)
-    }
-
-    _ = state.change_season(tx, id, season => seasons.rig(edit season, game))
-    http.text(200, "world {world}")
-  })
-}
-
-// The real routes, and one more by which a test chooses a season's truth.
-fn add_rigged_routes(edit router: http.Router<Text>) {
-  add_routes(edit router)
-  router.write(rig_route, rig)
-}
-
-fn rigged_main() -> u8 {
-  with saved_state.Store = database.open() {
-    http.serve(
-      "127.0.0.1",
-      8090,
-      http.Config {},
-      sign_in,
-      http.coded_errors,
-      add_rigged_routes,
-      store: database.upkeep(),
-    )
-  }
-
-  0
-}
-
-fn with_rigged_server(scenario: fn()) {
-  scenarios.run(() => rigged_main() catch _ { panic("the server failed") }, scenario)
-}
-
-// A season of three teams. Its host has the last of them, or none.
-data Class { season: Text, host: TestClient, teams: List<TestClient>, stranger: TestClient }
-
-fn start_class(world: Int = 0, host_plays: Bool = false) -> Class {
-  teams = ["ann", "bo", "cy"].map(name => sign_up(name))
-  host = if host_plays { teams[2] } else { sign_up("host") }
-  season = start_season(host, teams, `{"title":"Spring","openings":1}`)
-  expect host.post("{season}/rig/{world}", "").status() == 200
-  Class { season, host, teams, stranger: sign_up("stranger") }
-}
-
 // Those from whom team 0's secrets are kept.
 fn Class.onlookers(self) -> List<TestClient> { [@teams[1], @host, @stranger] }
-
-fn Class.pass_nights(self, first: Int, last: Int) {
-  for today in first..=last {
-    for team in @teams { expect ready(team, @season, today).status() == 200 }
-  }
-}
 
 // Team 1 makes every kind of move on the first candidate, whom it has met, and takes each back.
 fn Class.probe(self) {
@@ -654,82 +564,70 @@ fn Class.watch_from(self, first: Int, pages: [Text] = all_pages) {
 test "on no day can a rival, even the host, tell of a team's interviews, or of its offer that she holds"
     with scenarios {
   set_time_limit(5m)
-  two_worlds.run(
-    with_rigged_server,
-    worlds => {
-      class = start_class(host_plays: true)
-      (season, ann) = (class.season, class.teams[0])
-      for team in class.teams { expect interview(team, season, 0).status() == 200 }
-      class.pass_nights(1, 1)
+  two_worlds.run(with_rigged_server, worlds => {
+    class = start_class(host_plays: true)
+    (season, ann) = (class.season, class.teams[0])
+    for team in class.teams { expect interview(team, season, 0).status() == 200 }
+    class.pass_nights(1, 1)
 
-      _ = worlds.secretly(owner: ann, outsiders: class.onlookers(), () => {
-        expect interview(ann, season, 1).status() == 200
-        offer(ann, season, 0, 21)
-      })
+    _ = worlds.secretly(owner: ann, outsiders: class.onlookers(), () => {
+      expect interview(ann, season, 1).status() == 200
+      offer(ann, season, 0, 21)
+    })
 
-      class.watch_from(2)
+    class.watch_from(2)
 
-      // In the world that has the secret, she has now held the offer for 19 nights.
-      desk = ann.get("{season}/desk")
-      expect desk.int_at("interviews.size") == 1 or desk.text_at("offers.0.status") == "held"
-      class.probe()
-    },
-    except: [rig_route],
-  )
+    // In the world that has the secret, she has now held the offer for 19 nights.
+    desk = ann.get("{season}/desk")
+    expect desk.int_at("interviews.size") == 1 or desk.text_at("offers.0.status") == "held"
+    class.probe()
+  }, except: rigged.routes)
 }
 
 test "on no day does anything but the progress tell a host with no team of a team's moves"
     with scenarios {
   set_time_limit(5m)
-  two_worlds.run(
-    with_rigged_server,
-    worlds => {
-      class = start_class()
-      (season, ann) = (class.season, class.teams[0])
-      expect interview(ann, season, 0).status() == 200
-      class.pass_nights(1, 1)
+  two_worlds.run(with_rigged_server, worlds => {
+    class = start_class()
+    (season, ann) = (class.season, class.teams[0])
+    expect interview(ann, season, 0).status() == 200
+    class.pass_nights(1, 1)
 
-      _ = worlds.secretly(owner: ann, outsiders: [class.host], () => {
-        expect interview(ann, season, 1).status() == 200
-        offer(ann, season, 0, 21)
-      })
+    _ = worlds.secretly(owner: ann, outsiders: [class.host], () => {
+      expect interview(ann, season, 1).status() == 200
+      offer(ann, season, 0, 21)
+    })
 
-      class.watch_from(2, pages_for_members)
+    class.watch_from(2, pages_for_members)
 
-      // After the scene the host is made to call every GET, and the progress is meant to tell.
-      expect class.host.delete("{season}/me").status() == 204
-    },
-    except: [rig_route],
-  )
+    // After the scene the host is made to call every GET, and the progress is meant to tell.
+    expect class.host.delete("{season}/me").status() == 204
+  }, except: rigged.routes)
 }
 
 test "on no day can a team with no notes, or the host, tell the truth about anyone" with scenarios {
   set_time_limit(5m)
-  two_worlds.run(
-    with_rigged_server,
-    worlds => {
-      class = start_class()
-      (season, ann) = (class.season, class.teams[0])
-      _ = worlds.secretly_either(
-        owner: ann,
-        outsiders: class.onlookers(),
-        () => ann.post("{season}/rig/0", ""),
-        () => ann.post("{season}/rig/1", ""),
-      )
+  two_worlds.run(with_rigged_server, worlds => {
+    class = start_class()
+    (season, ann) = (class.season, class.teams[0])
+    _ = worlds.secretly_either(
+      owner: ann,
+      outsiders: class.onlookers(),
+      () => rig(ann, season, :usual),
+      () => rig(ann, season, :other_secrets),
+    )
 
-      expect interview(ann, season, 0).status() == 200
-      class.watch_from(1)
-      expect interview(class.teams[1], season, 0).status() == 200
-    },
-    except: [rig_route],
-  )
+    expect interview(ann, season, 0).status() == 200
+    class.watch_from(1)
+    expect interview(class.teams[1], season, 0).status() == 200
+  }, except: rigged.routes)
 }
 
 test "a season that was saved with a garbled title keeps it, and can be played to its end"
     with scenarios {
   with_rigged_server(() => {
     class = start_class()
-    expect class.host.post("{class.season}/rig/{old_title}", "").status() == 204
+    expect garble_title(class.host, class.season).status() == 204
     class.pass_nights(1, 1)
     kill()
     start([])
@@ -845,7 +743,7 @@ test "the host, and nobody else, follows two teams' progress through a season" w
     expect class.progress().status() == 409 and class.progress().text_at("error") == "not_started"
 
     expect host.post("{season}/start", "").status() == 200
-    expect host.post("{season}/rig/{two_teams}", "").status() == 200
+    expect rig(host, season, :two_teams).status() == 200
     idle = `"hours_left":30,"free_openings":2,"interviews_today":[],"live_offers":[]}`
     anns = `{"team":0,"recruiter":"ann","is_ready":false,"company":"Anvil",`
     bos = `{"team":1,"recruiter":"bo","is_ready":false,"company":"Bobbin",`
@@ -956,7 +854,7 @@ test "once her only rival has left, each of a team's offers is accepted or isn't
 
 // It's day 3, every team has a note on the one candidate, and Ann has made her an offer.
 fn class_with_anns_offer() -> Class {
-  class = start_class(one_candidate)
+  class = start_class(:one_candidate)
   for team in class.teams { expect interview(team, class.season, 0).status() == 200 }
   class.pass_nights(1, 2)
   expect offer(class.teams[0], class.season, 0, 10).status() == 200
