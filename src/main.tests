@@ -14,9 +14,9 @@ import ./scenes/steps {
   expect_same, host_season, interview, log_in, offer, ready, sign_up, start_season,
 }
 
-fn with_server(scenario: fn()) { scenarios.run(main, scenario) }
+pub fn with_server(scenario: fn()) { scenarios.run(main, scenario) }
 
-fn with_rigged_server(scenario: fn()) {
+pub fn with_rigged_server(scenario: fn()) {
   scenarios.run(() => rigged_main() catch _ { panic("the server failed") }, scenario)
 }
 
@@ -55,219 +55,12 @@ test "a season is saved once for each idempotency key, and survives a crash" wit
   })
 }
 
-test "a season's settings have to be in range" with scenarios {
-  with_server(() => {
-    ann = sign_up("ann")
-    for body in [`{"title":""}`, `{"title":"a","openings":6}`, `{"title":"a","day_minutes":0}`] {
-      expect ann.post("/seasons", body).status() == 400
-    }
-  })
-}
-
-fn expect_title_refused(host: TestClient, title: Str) {
-  reply = host.post("/seasons", json.object().put("title", title).finish())
-  expect reply.status() == 400
-  expect reply.text_at("error") == "bad_request" and reply.text_at("field") == "title"
-}
-
-fn expect_title_kept(host: TestClient, title: Str) {
-  reply = host.post("/seasons", json.object().put("title", title).finish())
-  expect reply.status() == 201 and reply.text_at("title") == title
-  expect host.get("/seasons/{reply.text_at("id")}").text_at("title") == title
-}
-
-test "a blank or garbled title is refused, and any other is kept as it was sent" with scenarios {
-  with_server(() => {
-    ann = sign_up("ann")
-    for title in ["   ", "\u{a0}\u{3000}", "a\nb", "a\tb", "\u{1b}[2J", "a\u{85}b"] {
-      expect_title_refused(ann, title)
-    }
-
-    expect_title_refused(ann, "é".repeat(81))
-    expect stored_rows("seasons").is_empty()
-    for title in [" Spring ", "Frühling 春 🌱"] { expect_title_kept(ann, title) }
-  })
-}
-
-// Unicode's White_Space characters, apart from those that are controls too.
-const spaces: List<Int> = [
-  0x20, 0xa0, 0x1680, 0x2000, 0x2001, 0x2002, 0x2003, 0x2004, 0x2005, 0x2006, 0x2007, 0x2008,
-  0x2009, 0x200a, 0x2028, 0x2029, 0x202f, 0x205f, 0x3000,
-]
-
-type SpaceAt = Int where 0 <= it < 19
-type Punctuation = Int where 0x2000 <= it <= 0x206f
-
-// A title is drawn mostly from where the spaces and the controls are.
-type TitleChar = space(SpaceAt) | latin(u8) | punctuation(Punctuation) | other(Char)
-
-fn TitleChar.char(self) -> Char {
-  match self {
-    :space(at) => Char.of(u32(spaces[at])) else panic("a space is a character")
-    :latin(byte) => Char(byte)
-    :punctuation(code) => Char.of(u32(code)) else panic("that block has no surrogates")
-    :other(char) => char
-  }
-}
-
-test "a title is kept just if it has something other than white space, and no control character" (
-  drawn: [TitleChar; 3],
-) with scenarios {
-  with_server(() => {
-    ann = sign_up("ann")
-    var title = ""
-    for one in drawn {
-      title.push_char(one.char())
-      codes = title.char_list().map(char => Int(char))
-      if codes.all(code => spaces.has(code)) or codes.any(code => code is 0..=0x1f | 0x7f..=0x9f) {
-        expect_title_refused(ann, title)
-      } else {
-        expect_title_kept(ann, title)
-      }
-    }
-  })
-}
-
-test "whoever has a season's id may join it once, and sees it until they leave" with scenarios {
-  with_server(() => {
-    (ann, bo) = (sign_up("ann"), sign_up("bo"))
-    season = host_season(ann)
-    expect bo.get(season).status() == 404
-    expect bo.post("{season}/teams", "").int_at("your_team") == 0
-    expect bo.post("{season}/teams", "").text_at("error") == "already_joined"
-    expect ann.get(season).text_at("teams.0.recruiter") == "bo"
-
-    expect bo.delete("{season}/me").status() == 204
-    expect bo.get(season).status() == 404
-    expect ann.get(season).int_at("teams.size") == 0
-  })
-}
-
 test "a season is called off if its host leaves before it starts" with scenarios {
   with_server(() => {
     (ann, bo) = (sign_up("ann"), sign_up("bo"))
     season = host_season(ann, [bo])
     expect ann.delete("{season}/me").status() == 204
     expect bo.get(season).status() == 404 and stored_rows("seasons").is_empty()
-  })
-}
-
-test "a host gives up their team before the start, and coaches the teams that move up"
-    with scenarios {
-  with_server(() => {
-    (hal, ann, bob) = (sign_up("hal"), sign_up("ann"), sign_up("bob"))
-    stranger = sign_up("stranger")
-    season = host_season(hal, [hal, ann, bob])
-    own_team = "{season}/teams/me"
-    missing = stranger.delete("/seasons/unknown/teams/me")
-    expect missing.status() == 404
-    expect_same(stranger.delete(own_team), missing)
-
-    expect hal.delete(own_team).status() == 204
-    page = hal.get(season)
-    expect page.json_at("you_host") == "true" and not page.contains("your_team")
-    expect page.json_at("teams")
-      == `[{"team":0,"recruiter":"ann","is_ready":false},`
-        + `{"team":1,"recruiter":"bob","is_ready":false}]`
-    expect hal.delete(own_team).text_at("error") == "not_playing"
-    expect_same(stranger.delete(own_team), missing)
-
-    started = hal.post("{season}/start", "")
-    for team in 0..2 {
-      expect hal.get("{season}/progress").int_at("teams.{team}.hours_left") == 40
-    }
-
-    for member in [hal, ann] {
-      expect member.delete(own_team).text_at("error") == "already_started"
-    }
-
-    expect_same(stranger.delete(own_team), missing)
-    expect_same(hal.get(season), started)
-  })
-}
-
-test "whoever gives up their team may join again, and meanwhile only a host is still a member"
-    with scenarios {
-  with_server(() => {
-    (hal, ann) = (sign_up("hal"), sign_up("ann"))
-    season = host_season(hal, [hal, ann])
-    expect ann.delete("{season}/teams/me").status() == 204
-    expect ann.get(season).status() == 404 and ann.get("/seasons").int_at("seasons.size") == 0
-
-    expect hal.delete("{season}/teams/me").status() == 204
-    expect hal.post("{season}/start", "").text_at("error") == "no_teams"
-    for seat, team in [ann, hal] {
-      expect team.post("{season}/teams", "").int_at("your_team") == seat
-    }
-  })
-}
-
-test "a team that's given up as the season starts is gone, or else plays" with scenarios {
-  with_server(() => {
-    (hal, ann, bob) = (sign_up("hal"), sign_up("ann"), sign_up("bob"))
-    season = host_season(hal, [ann, bob])
-    (started, gave_up) = simulate(
-      only: [],
-      () => tasks.all(
-        () => hal.post("{season}/start", "").status(),
-        () => ann.delete("{season}/teams/me").status(),
-      ),
-    )
-
-    outcome = (gave_up, ann.get("{season}/desk").status(), bob.get(season).int_at("your_team"))
-    expect started == 200 and outcome is (204, 404, 0) | (409, 200, 1)
-  })
-}
-
-test "when nine ask to join at once, eight get a team" with scenarios {
-  with_server(() => {
-    recruiters = List.filled_by(9, i => sign_up("recruiter{i}"))
-    season = host_season(recruiters[0])
-    statuses = simulate(only: [], () => {
-      tasks.map_index(9, i => recruiters[i].post("{season}/teams", "").status())
-    })
-
-    expect statuses.sorted() == List.filled(8, 201) + [409]
-  })
-}
-
-test "only the host starts a season, once it has a team, and then nobody joins" with scenarios {
-  with_server(() => {
-    (ann, bo) = (sign_up("ann"), sign_up("bo"))
-    season = host_season(ann)
-    expect ann.post("{season}/start", "").text_at("error") == "no_teams"
-    expect bo.post("{season}/teams", "").status() == 201
-    expect bo.get("{season}/candidates").text_at("error") == "not_started"
-    expect bo.post("{season}/start", "").status() == 403
-    expect ann.post("{season}/start", "").int_at("day") == 1
-    expect ann.post("{season}/start", "").text_at("error") == "already_started"
-    expect ann.post("{season}/teams", "").text_at("error") == "already_started"
-
-    // Six more have yet to arrive.
-    expect bo.get("{season}/candidates").int_at("candidates.size") == 10
-    expect bo.get("{season}/candidates").body == ann.get("{season}/candidates").body
-  })
-}
-
-test "every season has its own candidates and panels" with scenarios {
-  with_server(() => {
-    (host, ann) = (sign_up("host"), sign_up("ann"))
-    var pools = Set<Text>(), harshest = Set<Int?>(), blind_spots = Set<Text>()
-    for _ in 0..40 {
-      season = start_season(host, [ann])
-      pools.add(host.get("{season}/candidates").body)
-
-      // The season plays out once she has left, and its review shows the panel.
-      expect ann.delete("{season}/me").status() == 204
-      review = host.get("{season}/review")
-      tempers = List.filled_by(4, at => review.int_at("teams.0.interviewers.{at}.harshness"))
-      harshest.add(tempers.find_max_by(harshness => harshness))
-      blind_spots.add(review.text_at("teams.0.interviewers.0.blind_spot"))
-    }
-
-    expect pools.size == 40
-    expect harshest.size > 1
-    expect blind_spots.size > 1
   })
 }
 
@@ -281,23 +74,6 @@ test "a started season outlasts its host, and is deleted when its last member le
     expect bo.get(season).int_at("your_team") == 1
     expect bo.delete("{season}/me").status() == 204
     expect stored_rows("seasons").is_empty()
-  })
-}
-
-test "someone who joins as the season starts has a company, or is refused" with scenarios {
-  with_server(() => {
-    (ann, bo) = (sign_up("ann"), sign_up("bo"))
-    season = host_season(ann, [ann])
-    statuses = simulate(only: [], () => tasks.map_index(2, i => {
-      if i == 0 {
-        ann.post("{season}/start", "").status()
-      } else {
-        bo.post("{season}/teams", "").status()
-      }
-    }))
-
-    outcome = (statuses[0], statuses[1], bo.get("{season}/desk").status())
-    expect outcome is (200, 201, 200) | (200, 409, 404)
   })
 }
 
@@ -621,22 +397,6 @@ test "on no day can a team with no notes, or the host, tell the truth about anyo
     class.watch_from(1)
     expect interview(class.teams[1], season, 0).status() == 200
   }, except: rigged.routes)
-}
-
-test "a season that was saved with a garbled title keeps it, and can be played to its end"
-    with scenarios {
-  with_rigged_server(() => {
-    class = start_class()
-    expect garble_title(class.host, class.season).status() == 204
-    class.pass_nights(1, 1)
-    kill()
-    start([])
-    expect class.host.get("/seasons").text_at("seasons.0.title") == "a\nb"
-
-    class.pass_nights(2, 21)
-    page = class.host.get(class.season)
-    expect page.text_at("phase") == "over" and page.text_at("title") == "a\nb"
-  })
 }
 
 test "after the last night, every member is sent the same review, and a stranger none"
