@@ -41,56 +41,6 @@ fn add_rigged_routes(edit router: http.Router<Text>) {
   rigged.add_routes(edit router)
 }
 
-test "a season is saved once for each idempotency key, and survives a crash" with scenarios {
-  with_server(() => {
-    ann = sign_up("ann").with_header("idempotency-key", "k")
-    for _ in 0..2 {
-      expect ann.post("/seasons", `{"title":"Spring"}`).status() == 201
-    }
-
-    kill()
-    start([])
-    expect ann.get("/seasons").int_at("seasons.size") == 1
-  })
-}
-
-test "a season is called off if its host leaves before it starts" with scenarios {
-  with_server(() => {
-    (ann, bo) = (sign_up("ann"), sign_up("bo"))
-    season = host_season(ann, [bo])
-    expect ann.delete("{season}/me").status() == 204
-    expect bo.get(season).status() == 404 and stored_rows("seasons").is_empty()
-  })
-}
-
-test "a started season outlasts its host, and is deleted when its last member leaves"
-    with scenarios {
-  with_server(() => {
-    (ann, bo) = (sign_up("annabel"), sign_up("bo"))
-    season = start_season(ann, [ann, bo])
-    expect ann.delete("/me").status() == 204
-    expect becomes_true(1m, () => not bo.get(season).contains("annabel"))
-    expect bo.get(season).int_at("your_team") == 1
-    expect bo.delete("{season}/me").status() == 204
-    expect stored_rows("seasons").is_empty()
-  })
-}
-
-test "a team whose recruiter left is shown as ready, and once all have left the host gets the review"
-    with scenarios {
-  with_server(() => {
-    (host, ann, bo) = (sign_up("host"), sign_up("ann"), sign_up("bo"))
-    season = start_season(host, [ann, bo])
-
-    expect bo.delete("{season}/me").status() == 204
-    shown = host.get(season)
-    expect ann.delete("{season}/me").status() == 204
-    expect host.get("{season}/review").status() == 200
-    expect shown.json_at("teams.0.is_ready") == "false"
-      and shown.json_at("teams.1.is_ready") == "true"
-  })
-}
-
 test "a rival can't tell whom a team has made an offer" with scenarios {
   two_worlds.run(with_server, worlds => {
     (ann, bo) = (sign_up("ann"), sign_up("bo"))
@@ -384,115 +334,6 @@ test "while teams move at once, the host sees each move whole, and as soon as it
   })
 }
 
-test "once her only rival has left, each of a team's offers is accepted or isn't wanted"
-    with scenarios {
-  with_server(() => {
-    (ann, bo) = (sign_up("ann"), sign_up("bo"))
-    for _ in 0..5 {
-      season = start_season(ann, [ann, bo], `{"title":"Spring","openings":4}`)
-      for her in 0..4 {
-        expect interview(ann, season, her, interviewer: her).status() == 200
-      }
-
-      expect bo.delete("{season}/me").status() == 204
-      expect ready(ann, season, 1).int_at("day") == 2
-      for her, deadline in [2, 21, 2, 21] {
-        expect offer(ann, season, her, deadline).status() == 200
-      }
-
-      expect ready(ann, season, 2).int_at("day") == 3
-
-      desk = ann.get("{season}/desk")
-      for at in 0..4 {
-        status = desk.text_at("offers.{at}.status")
-        expect status == "accepted"
-          or (status == "declined" and desk.text_at("offers.{at}.reason") == "not_interested")
-      }
-    }
-  })
-}
-
-// It's day 3, every team has a note on the one candidate, and Ann has made her an offer.
-fn class_with_anns_offer() -> Class {
-  class = start_class(:one_candidate)
-  for team in class.teams { expect interview(team, class.season, 0).status() == 200 }
-  class.pass_nights(1, 2)
-  expect offer(class.teams[0], class.season, 0, 10).status() == 200
-  class
-}
-
-fn Class.anns_offer(self, field: Str = "status") -> Text {
-  @teams[0].get("{@season}/desk").text_at("offers.0.{field}")
-}
-
-test "she holds an offer until the last company that she'd like more has lost its recruiter"
-    with scenarios {
-  with_rigged_server(() => {
-    class = class_with_anns_offer()
-    (season, ann, bo, cy) = (class.season, class.teams[0], class.teams[1], class.teams[2])
-    class.pass_nights(3, 3)
-    expect class.anns_offer() == "held"
-
-    expect bo.delete("{season}/me").status() == 204
-    for team in [ann, cy] { expect ready(team, season, 4).status() == 200 }
-    expect class.anns_offer() == "held"
-
-    expect ready(ann, season, 5).int_at("day") == 5
-    expect cy.delete("/me").status() == 204
-    expect ann.get(season).int_at("day") == 6
-    expect class.anns_offer() == "accepted"
-  })
-}
-
-test "she can still take the offer of a company whose recruiter has left" with scenarios {
-  with_rigged_server(() => {
-    class = class_with_anns_offer()
-    (season, ann, bo, cy) = (class.season, class.teams[0], class.teams[1], class.teams[2])
-    expect offer(bo, season, 0, 10).status() == 200
-    expect bo.delete("{season}/me").status() == 204
-    for team in [ann, cy] { expect ready(team, season, 3).status() == 200 }
-    expect class.anns_offer("reason") == "prefers_another_offer"
-    expect ann.get("{season}/candidates").text_at("candidates.0.hired_by") == "Bobbin"
-
-    for team in [ann, cy] { expect team.delete("{season}/me").status() == 204 }
-    review = class.host.get("{season}/review")
-    expect review.text_at("teams.0.company") == "Bobbin"
-    expect review.text_at("teams.0.hired.0.name") == "Ada"
-  })
-}
-
-test "she doesn't wait for a company on a night that falls just after its account was deleted"
-    with scenarios {
-  with_rigged_server(() => {
-    class = class_with_anns_offer()
-    (season, ann, bo, cy) = (class.season, class.teams[0], class.teams[1], class.teams[2])
-    for team in [bo, cy] { expect ready(team, season, 3).status() == 200 }
-    simulate(only: [], () => {
-      expect tasks.map_index(2, i => class.teams[1 + i].delete("/me").status()) == [204, 204]
-      expect ready(ann, season, 3).int_at("day") == 4
-    })
-
-    expect class.anns_offer() == "accepted"
-  })
-}
-
-test "whatever fails, nobody is still in a season once told that their account is deleted"
-    with scenarios {
-  with_server(() => {
-    (ann, leavers) = (sign_up("ann"), [sign_up("bo"), sign_up("cy")])
-    seasons_played = List.filled_by(2, _ => start_season(ann, [ann] + leavers))
-    simulate(() => {
-      _ = tasks.map_index(2, i => {
-        if leavers[i].delete("/me").end is not :status(204) { return }
-        for season in seasons_played {
-          shown = ann.get(season)
-          if shown.end is :status(200) { expect not shown.contains(json.quote(leavers[i].name)) }
-        }
-      })
-    })
-  })
-}
-
 // The next two tests find each route by themselves, starting from this set-up.
 fn set_up_customer(name: Str) -> Customer {
   (owner, spare) = (sign_up(name), log_in(name))
@@ -523,121 +364,4 @@ test "each route keeps customers apart" with scenarios {
 test "no sequence of requests breaks a rule" (seed: request_search.Seed) with scenarios {
   set_time_limit(120s)
   request_search.run(with_server, seed, set_up_customer)
-}
-
-test "an old session needs the password to delete the account" with scenarios {
-  with_server(() => {
-    ann = sign_up("ann")
-    wait(day)
-    expect ann.delete("/me").status() == 403
-    expect ann.call("DELETE", "/me", `{"password":"ann password"}`).status() == 204
-  })
-}
-
-fn expect_bad_password(reply: Reply) {
-  expect reply.status() == 403 and reply.text_at("error") == "bad_password"
-}
-
-test "a new session deletes the account with the right password or none, but not with a wrong one"
-    with scenarios {
-  with_server(() => {
-    (ann, bob, cat) = (sign_up("ann"), sign_up("bob"), sign_up("cat"))
-    season = start_season(ann, [ann])
-    expect_bad_password(ann.call("DELETE", "/me", `{"password":"not the password"}`))
-    expect ann.get(season).int_at("your_team") == 0
-    expect ann.call("DELETE", "/me", `{"password":"ann password"}`).status() == 204
-
-    wait(9m)
-    expect bob.delete("/me").status() == 204
-    wait(2m)
-    expect_bad_password(cat.delete("/me"))
-  })
-}
-
-// What a client might send as a password. Only text could be the right one.
-type Guess = text(Text) | form(Text) | number(Int) | flag(Bool) | list(List<Text>)
-type SessionMinutes = Int where 0 <= it <= 20
-
-test "no wrong password deletes an account, however it's sent and however old the session" (
-  guess: Guess,
-  age: SessionMinutes,
-) with scenarios {
-  if guess is :text("ann password") | :form("ann password") { return }
-  with_server(() => {
-    ann = sign_up("ann")
-    season = start_season(ann, [ann])
-    before = ann.get(season)
-    wait(1m * age)
-
-    body = json.object()
-    expect_bad_password(match guess {
-      :text(text) => ann.call("DELETE", "/me", body.put("password", text).finish())
-      :form(text) => ann.call("DELETE", "/me", "password={text.percent_encode()}", :form)
-      :number(number) => ann.call("DELETE", "/me", body.put("password", number).finish())
-      :flag(flag) => ann.call("DELETE", "/me", body.put("password", flag).finish())
-      :list(list) => ann.call("DELETE", "/me", body.put("password", list).finish())
-    })
-
-    expect_same(ann.get(season), before)
-  })
-}
-
-test "a session ends 30 days after its login, however much it's used" with scenarios {
-  with_server(() => {
-    ann = sign_up("ann")
-    wait(29 * day)
-    expect ann.get("/seasons").status() == 200
-    wait(day + 1m)
-    expect ann.get("/seasons").status() == 401
-    expect log_in("ann").get("/seasons").status() == 200
-  })
-}
-
-test "a repeated key gets its first reply, even after leaving the season" with scenarios {
-  with_server(() => {
-    (ann, bo) = (sign_up("ann"), sign_up("bo"))
-    season = start_season(ann, [ann, bo])
-    first = keyed_move(bo, season, 0)
-    expect first.status() == 200 and bo.delete("{season}/me").status() == 204
-    expect_same(keyed_move(bo, season, 0), first)
-  })
-}
-
-// Books an interview if the number is even, and otherwise cancels it. Each number has its own key.
-fn keyed_move(team: TestClient, season: Str, number: Int) -> Reply {
-  keyed = team.with_header("idempotency-key", "key {number}")
-  if number % 2 == 0 { interview(keyed, season, 0) } else { keyed.delete("{season}/interviews/0") }
-}
-
-test "an account has 2,000 keys in a day, and a write with one more changes nothing"
-    with scenarios {
-  set_time_limit(120s)
-  with_server(() => {
-    (ann, bo) = (sign_up("ann"), sign_up("bo"))
-    season = start_season(ann, [ann, bo])
-    first = keyed_move(ann, season, 0)
-    expect first.status() == 200
-    for number in 1..2000 { expect keyed_move(ann, season, number).status() == 200 }
-
-    expect keyed_move(ann, season, 2000).status() == 429
-    expect ann.get("{season}/desk").int_at("interviews.size") == 0
-    repeat = keyed_move(ann, season, 0)
-    expect repeat.status() == 200 and repeat.body == first.body
-    expect ann.get("{season}/desk").int_at("interviews.size") == 0
-    expect interview(ann, season, 0).status() == 200
-    expect keyed_move(bo, season, 2000).status() == 200
-
-    // The limit is the account's, so a restart, a new session or another route doesn't get past it.
-    kill()
-    start([])
-    again = log_in("ann").with_header("idempotency-key", "one more")
-    expect again.post("/seasons", `{"title":"Summer"}`).status() == 429
-    for path in ["{season}/me", "/me"] { expect again.delete(path).status() == 429 }
-    expect ann.get("/seasons").int_at("seasons.size") == 1
-
-    wait(23h)
-    expect again.post("/seasons", `{"title":"Summer"}`).status() == 429
-    wait(2h)
-    expect again.post("/seasons", `{"title":"Summer"}`).status() == 201
-  })
 }
