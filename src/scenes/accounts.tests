@@ -49,6 +49,17 @@ test "a new session deletes the account with the right password or none, but not
   })
 }
 
+test "an empty password is a wrong one, and a null is none" {
+  no_password = each(`{"password":null}`, `{}`)
+  with_server(() => {
+    (ann, bob) = (sign_up("ann"), sign_up("bob"))
+    expect_bad_password(ann.call("DELETE", "/me", `{"password":""}`))
+    expect ann.call("DELETE", "/me", no_password).status() == 204
+    wait(11m)
+    expect_bad_password(bob.call("DELETE", "/me", no_password))
+  })
+}
+
 test "no wrong password deletes an account, however it's sent and however old the session" (
   guess: Guess,
   age: SessionMinutes,

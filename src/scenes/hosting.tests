@@ -1,9 +1,9 @@
-// Hosting a season: its settings and its title.
+// Hosting a season: its settings, its title, and how many one account may have.
 import json
 import server/scenarios { TestClient, kill, start, stored_rows }
 import ../main { with_rigged_server, with_server }
 import ./rigged { garble_title, start_class }
-import ./steps { sign_up }
+import ./steps { host_season, sign_up }
 
 with scenarios
 
@@ -92,5 +92,21 @@ test "a season that was saved with a garbled title keeps it, and can be played t
     class.pass_nights(2, 21)
     page = class.host.get(class.season)
     expect page.text_at("phase") == "over" and page.text_at("title") == "a\nb"
+  })
+}
+
+test "giving up a team makes room under the limit of 100 seasons, unless it's in one's own" {
+  with_server(() => {
+    (hal, dee) = (sign_up("hal"), sign_up("dee"))
+    (hals, own) = (host_season(hal, [dee]), host_season(dee, [dee]))
+    for _ in 0..98 { _ = host_season(dee) }
+
+    for season in [own, hals] {
+      refused = dee.post("/seasons", `{"title":"Summer"}`)
+      expect refused.status() == 409 and refused.text_at("error") == "conflict"
+      expect dee.delete("{season}/teams/me").status() == 204
+    }
+
+    expect dee.post("/seasons", `{"title":"Summer"}`).status() == 201
   })
 }

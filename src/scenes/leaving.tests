@@ -30,6 +30,18 @@ test "a season is called off if its host leaves before it starts" {
   })
 }
 
+test "before the start, deleting an account moves later teams up, or for a host calls the season off" {
+  with_server(() => {
+    (hal, ann, bob, cat) = (sign_up("hal"), sign_up("ann"), sign_up("bob"), sign_up("cat"))
+    season = host_season(hal, [ann, bob, cat])
+    expect ann.delete("/me").status() == 204
+    expect [bob, cat].map(team => team.get(season).int_at("your_team")) == [0, 1]
+
+    expect hal.delete("/me").status() == 204
+    expect bob.get(season).status() == 404 and cat.get("/seasons").int_at("seasons.size") == 0
+  })
+}
+
 test "a started season outlasts its host, and is deleted when its last member leaves" {
   with_server(() => {
     (ann, bo) = (sign_up("annabel"), sign_up("bo"))

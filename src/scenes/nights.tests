@@ -3,7 +3,7 @@ import runtime
 import tasks
 import server/scenarios { day, kill, power_loss, set_disk_fault, start, wait }
 import ../main { with_server }
-import ./steps { interview, offer, ready, sign_up, start_season }
+import ./steps { expect_same, host_season, interview, offer, ready, sign_up, start_season }
 
 with scenarios
 
@@ -43,6 +43,30 @@ test "night falls when every team is ready, and brings the notes" {
     expect ready(ann, season, 2).int_at("day") == 2
     expect bo.delete("{season}/me").status() == 204
     expect ann.get(season).int_at("day") == 3
+  })
+}
+
+test "starting and being ready are answered with the page, whose day the desk and the progress share" {
+  with_server(() => {
+    (hal, ann) = (sign_up("hal"), sign_up("ann"))
+    season = host_season(hal, [ann])
+    started = hal.post("{season}/start", "")
+    expect_same(started, hal.get(season))
+
+    pages = [(ann, season), (ann, "{season}/desk"), (hal, "{season}/progress")]
+    for today in 1..=21 {
+      for (member, path) in pages { expect member.get(path).int_at("day") == today }
+      answer = ready(ann, season, today)
+      expect_same(answer, ann.get(season))
+    }
+
+    for (member, path) in pages {
+      shown = member.get(path)
+      expect shown.status() == 200 and not shown.body.contains(`"day":`)
+    }
+
+    over = ann.get(season)
+    expect over.text_at("phase") == "over" and not over.contains("night_falls_at")
   })
 }
 
@@ -104,6 +128,20 @@ test "a night falls when every team is ready, even while memory is full" {
     runtime.simulate_memory_shortage(true)
     expect interview(ann, season, 0).status() == 507
     expect ready(ann, season, 1).int_at("day") == 2
+  })
+}
+
+test "a night that falls while memory is full still brings the notes" {
+  with_server(() => {
+    ann = sign_up("ann")
+    season = start_season(ann, [ann])
+    expect interview(ann, season, 0).status() == 200
+    runtime.simulate_memory_shortage(true)
+    expect interview(ann, season, 1).status() == 507
+
+    answer = ready(ann, season, 1)
+    expect answer.status() == 200 and answer.int_at("day") == 2
+    expect ann.get("{season}/desk").text_at("interviews.0.note.remark") != ""
   })
 }
 

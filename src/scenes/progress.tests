@@ -33,8 +33,7 @@ test "the host, and nobody else, follows two teams' progress through a season" {
     bos = `{"team":1,"recruiter":"bo","is_ready":false,"company":"Bobbin",`
     expect class.progress().body == `{"day":1,"teams":[` + anns + idle + "," + bos + idle + "]}"
 
-    expect ann.post("{season}/interviews", `{"candidate":3,"interviewer":2,"hours":2}`).status()
-      == 200
+    expect interview(ann, season, 3, interviewer: 2, hours: 2).status() == 200
     expect interview(ann, season, 1).status() == 200 and ready(ann, season, 1).status() == 200
     expect interview(bo, season, 3).status() == 200
     expect bo.delete("{season}/interviews/3").status() == 200

@@ -28,9 +28,17 @@ pub fn start_season(host: TestClient, teams: [TestClient], settings: Str = sprin
   season
 }
 
-pub fn interview(team: TestClient, season: Str, candidate: Int, interviewer: Int = 0) -> Reply {
-  body = json.object().put("candidate", candidate).put("interviewer", interviewer).finish()
-  team.post("{season}/interviews", body)
+// Without `hours`, the request leaves that field out.
+pub fn interview(
+  team: TestClient,
+  season: Str,
+  candidate: Int,
+  interviewer: Int = 0,
+  hours: Int? = none,
+) -> Reply {
+  body = json.object().put("candidate", candidate).put("interviewer", interviewer)
+  whole = if hours is some(length) { body.put("hours", length) } else { body }
+  team.post("{season}/interviews", whole.finish())
 }
 
 pub fn offer(team: TestClient, season: Str, candidate: Int, deadline: Int) -> Reply {
