@@ -90,6 +90,23 @@ pub spec fn has_missed(market: Market, company: Seat, candidate: Size) -> Bool {
   would_rather_hire(market, company, candidate) and not has_hired(market, company, candidate)
 }
 
+pub spec fn names_her_employer(name: Text?, market: Market, her: Size) -> Bool {
+  match name {
+    some(named) => any seat, company in market.cast.companies {
+      company.name == named and has_hired(market, seat, her)
+    }
+    none => every seat in 0..market.cast.companies.size { not has_hired(market, seat, her) }
+  }
+}
+
+// The name of the company that hired her, if one did.
+pub fn hired_by(market: Market, candidate: Size) -> Text? {
+  claim names_her_employer(result, market, candidate)
+
+  :hired(seat) = market.whereabouts(candidate) else return none
+  market.cast.companies[seat].name
+}
+
 pub fn true_fit(market: Market, company: Seat, candidate: Size) -> Int {
   market.cast.companies[company].fit(market.cast.candidates[candidate].skills)
 }

@@ -79,16 +79,7 @@ spec fn MissedMatch.is_true_of(self, market: Market) -> Bool {
     and @company == company.name
     and @name == person.name
     and @true_fit == company.fit(person.skills)
-    and names_her_employer(@hired_by, market, @candidate)
-}
-
-spec fn names_her_employer(name: Text?, market: Market, her: Size) -> Bool {
-  match name {
-    some(named) => any seat, company in market.cast.companies {
-      company.name == named and has_hired(market, seat, her)
-    }
-    none => every seat in 0..market.cast.companies.size { not has_hired(market, seat, her) }
-  }
+    and hindsight.names_her_employer(@hired_by, market, @candidate)
 }
 
 // Each team is listed once. The best score comes first, and in a tie, the team that joined first.
@@ -146,7 +137,7 @@ spec fn Missed.is_true_of(self, market: Market, seat: Seat) -> Bool {
     and @who.value.name == person.name
     and @who.value.true_fit == company.fit(person.skills)
     and @would_have_come == would_rather_join(market, seat, her)
-    and names_her_employer(@hired_by, market, her)
+    and hindsight.names_her_employer(@hired_by, market, her)
 }
 
 pub fn of_game(game: Game) -> Review {
@@ -169,15 +160,8 @@ fn of_match(market: Market, pair: Match) -> MissedMatch {
     candidate: pair.candidate,
     name: market.cast.candidates[pair.candidate].name,
     true_fit: true_fit(market, pair.company, pair.candidate),
-    hired_by: hired_by(market, pair.candidate),
+    hired_by: hindsight.hired_by(market, pair.candidate),
   }
-}
-
-pub fn hired_by(market: Market, candidate: Size) -> Text? {
-  claim names_her_employer(result, market, candidate)
-
-  :hired(seat) = market.whereabouts(candidate) else return none
-  market.cast.companies[seat].name
 }
 
 fn of_team(game: Game, seat: Seat) -> TeamReview {
@@ -194,7 +178,7 @@ fn of_team(game: Game, seat: Seat) -> TeamReview {
       who: format.Flat(appraise(game, seat, candidate)),
       why: why_missed(game, seat, candidate),
       would_have_come: hindsight.is_willing(market, seat, candidate),
-      hired_by: hired_by(market, candidate),
+      hired_by: hindsight.hired_by(market, candidate),
     }),
     interviewers: List.filled_by(panel_size, at => of_interviewer(game, seat, at, missed)),
   }

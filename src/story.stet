@@ -6,7 +6,6 @@ import ./game { Game }
 import ./hindsight { true_fit }
 import ./market { Decline, Offer }
 import ./refusal { Refusal }
-import ./review
 
 pub data StoryNote { day: Int, interviewer: Text, hours: Int, said: Int }
 
@@ -52,7 +51,7 @@ pub fn of_candidate(game: Game, number: Size?) -> Story {
     name: person.name,
     arrived_on: person.arrives_on,
     last_night: person.leaves_on,
-    hired_by: review.hired_by(market, candidate),
+    hired_by: hindsight.hired_by(market, candidate),
     companies: companies.sorted_by(company => -company.appeal),
   }
 }
