@@ -8,6 +8,7 @@ import ./market { Market }
 import ./par
 import ./refusal { Refusal }
 import ./swaps { Place, Swap }
+import ./weighed_notes
 
 pub data Person { candidate: Int, name: Text, true_fit: Int }
 
@@ -190,29 +191,22 @@ fn why_not_hired(game: Game, seat: Seat, candidate: Size) -> Cause {
   arrived_on = market.cast.candidates[candidate].arrives_on
   if not hindsight.had_chance_after(market, seat, candidate, arrived_on) { return :no_chance }
 
-  hers = game.schedules[seat].interviews.filter(interview => interview.candidate == candidate)
-  met_on = hers.first()?.day else return :never_interviewed
+  notes = weighed_notes.on_candidate(game, seat, candidate)
+  met_on = notes.first()?.day else return :never_interviewed
   if not hindsight.had_chance_after(market, seat, candidate, met_on) { return :met_too_late }
-
-  company = market.cast.companies[seat]
-  said = hers.filter_map(interview => interview.note.map(note => company.fit(note.scores)))
-  if said.sum() <= bar * said.size { :underrated } else { :passed_over }
+  if notes.sum(note => note.said) <= bar * notes.size { :underrated } else { :passed_over }
 }
 
 fn of_interviewer(game: Game, seat: Seat, at: Panelist) -> TrackRecord {
-  company = game.market.cast.companies[seat]
-  theirs = game.schedules[seat].interviews.filter(interview => interview.interviewer == at)
-  notes = theirs.filter_map(interview => {
-    (company.fit((try interview.note).scores), true_fit(game.market, seat, interview.candidate))
-  })
-
-  errors = notes.map(((said, truth)) => said - truth)
+  notes = weighed_notes.by_interviewer(game, seat, at)
+  fits = notes.map(note => (note.said, true_fit(game.market, seat, note.candidate)))
+  errors = fits.map(((said, truth)) => said - truth)
   TrackRecord {
-    name: company.panel[at].name,
+    name: game.market.cast.companies[seat].panel[at].name,
     notes: notes.size,
     lean: mean(errors),
     average_error: mean(errors.map(error => error.abs())),
-    wrong_side: notes.count(((said, truth)) => (said > bar) != (truth > bar)),
+    wrong_side: fits.count(((said, truth)) => (said > bar) != (truth > bar)),
   }
 }
 

@@ -6,6 +6,7 @@ import ./game { Game }
 import ./hindsight { Match, has_hired, has_missed, true_fit, would_rather_hire, would_rather_join }
 import ./market { Market, Offer }
 import ./refusal { Refusal }
+import ./weighed_notes { WeighedNote }
 
 // A candidate as one company should have seen her, beside the fit that each of its notes gave.
 pub data Appraisal { candidate: Int, name: Text, true_fit: Int, notes_said: List<Int> }
@@ -185,13 +186,11 @@ fn of_team(game: Game, seat: Seat) -> TeamReview {
 }
 
 fn appraise(game: Game, seat: Seat, candidate: Size) -> Appraisal {
-  company = game.market.cast.companies[seat]
-  hers = game.schedules[seat].interviews.filter(interview => interview.candidate == candidate)
   Appraisal {
     candidate,
     name: game.market.cast.candidates[candidate].name,
     true_fit: true_fit(game.market, seat, candidate),
-    notes_said: hers.filter_map(interview => interview.note.map(note => company.fit(note.scores))),
+    notes_said: weighed_notes.on_candidate(game, seat, candidate).map(note => note.said),
   }
 }
 
@@ -212,44 +211,39 @@ fn why_missed(game: Game, seat: Seat, candidate: Size) -> Why {
 }
 
 fn of_interviewer(game: Game, seat: Seat, at: Panelist, missed: [Size]) -> InterviewerReview {
-  market = game.market
-  company = market.cast.companies[seat]
-  theirs = game.schedules[seat].interviews.filter(interview => interview.interviewer == at)
-  misled = theirs.filter_map(interview => {
-    candidate = interview.candidate
-    said = company.fit((try interview.note).scores)
-    truth = true_fit(market, seat, candidate)
-    outcome = Outcome {
-      got_offer: last_offer(market, seat, candidate) is some(offer)
-        and offer.made_on > interview.day,
-      was_passed_over: missed.has(candidate)
-        and last_offer(market, seat, candidate) is none
-        and hindsight.had_chance_after(market, seat, candidate, interview.day),
-    }
-
-    name = market.cast.candidates[candidate].name
-    MisleadingNote {
-      day: interview.day,
-      name,
-      said,
-      true_fit: truth,
-      effect: try effect(said, truth, outcome),
-    }
-  })
-
-  interviewer = company.panel[at]
+  interviewer = game.market.cast.companies[seat].panel[at]
+  notes = weighed_notes.by_interviewer(game, seat, at)
   InterviewerReview {
     name: interviewer.name,
     harshness: interviewer.harshness,
     blind_spot: interviewer.blind_spot,
-    notes: theirs.size,
-    misled,
+    notes: notes.size,
+    misled: notes.filter_map(note => judge(game.market, seat, note, missed)),
   }
+}
+
+// This is none unless the note misled its team.
+fn judge(market: Market, seat: Seat, note: WeighedNote, missed: [Size]) -> MisleadingNote? {
+  truth = true_fit(market, seat, note.candidate)
+  how = try effect(note.said, truth, outcome_after(market, seat, note, missed))
+  name = market.cast.candidates[note.candidate].name
+  MisleadingNote { day: note.day, name, said: note.said, true_fit: truth, effect: how }
 }
 
 // What became of a candidate after a note on her. A team can only pass over someone whom it could
 // still have made an offer.
 data Outcome { got_offer: Bool, was_passed_over: Bool }
+
+fn outcome_after(market: Market, seat: Seat, note: WeighedNote, missed: [Size]) -> Outcome {
+  match last_offer(market, seat, note.candidate) {
+    some(offer) => Outcome { got_offer: offer.made_on > note.day, was_passed_over: false }
+    none => Outcome {
+      got_offer: false,
+      was_passed_over: missed.has(note.candidate)
+        and hindsight.had_chance_after(market, seat, note.candidate, note.day),
+    }
+  }
+}
 
 const misleading_error = 10
 

@@ -6,6 +6,7 @@ import ./game { Game }
 import ./hindsight { true_fit }
 import ./market { Decline, Offer }
 import ./refusal { Refusal }
+import ./weighed_notes
 
 pub data StoryNote { day: Int, interviewer: Text, hours: Int, said: Int }
 
@@ -59,17 +60,16 @@ pub fn of_candidate(game: Game, number: Size?) -> Story {
 fn of_company(game: Game, seat: Seat, candidate: Size) -> StoryCompany {
   market = game.market
   company = market.cast.companies[seat]
-  hers = game.schedules[seat].interviews.filter(interview => interview.candidate == candidate)
   StoryCompany {
     team: seat,
     company: company.name,
     appeal: market.cast.candidates[candidate].appeal[seat],
     true_fit: true_fit(market, seat, candidate),
-    notes: hers.filter_map(interview => StoryNote {
-      day: interview.day,
-      interviewer: company.panel[interview.interviewer].name,
-      hours: interview.hours,
-      said: company.fit((try interview.note).scores),
+    notes: weighed_notes.on_candidate(game, seat, candidate).map(note => StoryNote {
+      day: note.day,
+      interviewer: company.panel[note.interviewer].name,
+      hours: note.hours,
+      said: note.said,
     }),
     offers: market.offers.filter(offer => offer.is_between(seat, candidate)).map(of_offer),
   }
