@@ -51,7 +51,7 @@ pub data Desk is Json {
 pub fn of_team(game: Game, seat: Seat) -> Desk {
   (market, schedule) = (game.market, game.schedules[seat])
   company = market.cast.companies[seat]
-  day: Int? = if market.is_over() { none } else { market.nights + 1 }
+  day = market.day()
   Desk {
     company: company.name,
     day,

@@ -69,10 +69,12 @@ pub fn Market.new(take cast: Cast) -> Market { Market { cast } }
 
 pub fn Market.is_over(self) -> Bool { @nights == season_days }
 
-pub fn Market.today(self) -> Day {
-  if @is_over() { fail Refusal.season_over }
-  @nights + 1
+// Today, or none once the season is over.
+pub fn Market.day(self) -> Day? {
+  if @is_over() { none } else { @nights + 1 }
 }
+
+pub fn Market.today(self) -> Day { @day() else fail Refusal.season_over }
 
 pub type Whereabouts = not_arrived | looking | hired(Seat) | walked_away
 

@@ -89,7 +89,7 @@ pub fn of_season(season: Season, member: Str) -> Progress {
   if not season.is_host(member) { fail Refusal.not_host }
   game = season.started_game()
   Progress {
-    day: if game.market.is_over() { none } else { game.market.nights + 1 },
+    day: game.market.day(),
     teams: List.filled_by(season.teams.size, seat => {
       team = TeamProgress {
         team: seat,

@@ -24,10 +24,9 @@ pub data SeasonView is Json {
 }
 
 pub fn of_season(id: Str, season: Season, member: Str) -> SeasonView {
-  (phase, day): (Phase, Int?) = match season.game {
-    none => (:lobby, none)
-    some(game) if game.market.is_over() => (:over, none)
-    some(game) => (:playing, game.market.nights + 1)
+  phase: Phase = match season.game {
+    none => :lobby
+    some(game) => if game.market.is_over() { :over } else { :playing }
   }
 
   SeasonView {
@@ -36,7 +35,7 @@ pub fn of_season(id: Str, season: Season, member: Str) -> SeasonView {
     openings: season.settings.openings,
     day_minutes: season.settings.day_minutes,
     phase,
-    day,
+    day: season.game?.market.day(),
     night_falls_at: season.night_falls_at,
     you_host: season.is_host(member),
     your_team: season.seat_of(member),
