@@ -10,6 +10,7 @@ limits src/main.stet
   // tell the truth.
   only src/replies may use src/state.State.season, src/state.State.seasons_of, src/review.of_game
   only src/replies may use src/debrief.of_game, src/story.of_candidate, src/progress.of_season
+  only src/replies, src/secrecy may use src/views.of_season
   only src/review, src/debrief, src/swaps, src/story may use src/hindsight.stet
   only src/debrief may use src/par.stet, src/swaps.stet
   nobody may use saved_state.Tx.skip_proof

@@ -54,7 +54,7 @@ fn join(caller: SignedIn<Text>, request: Request, id: Str) -> Response {
 
 fn give_up_team(caller: SignedIn<Text>, request: Request, id: Str) -> Response {
   database.write(request, caller, (state, tx) => {
-    _ = state.change_season(tx, id, season => season.give_up_team(tx.user_id))
+    state.change_season(tx, id, season => season.give_up_team(tx.user_id))
     http.empty(204)
   })
 }
@@ -62,8 +62,8 @@ fn give_up_team(caller: SignedIn<Text>, request: Request, id: Str) -> Response {
 fn start(caller: SignedIn<Text>, request: Request, id: Str) -> Response {
   seed = Random.bytes(8).load_le64(0)
   database.write(request, caller, (state, tx) => {
-    season = state.change_season(tx, id, season => season.start(tx.user_id, seed, tx.now))
-    http.json_of(200, views.of_season(id, season, caller.id))
+    state.change_season(tx, id, season => season.start(tx.user_id, seed, tx.now))
+    http.json_of(200, replies.show_season(state, caller.id, id))
   })
 }
 

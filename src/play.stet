@@ -78,9 +78,8 @@ data Ready is Json { day: Day }
 
 fn declare_ready(caller: SignedIn<Text>, request: Request, id: Str, ready: Ready) -> Response {
   database.write(request, caller, (state, tx) => {
-    season =
-      state.change_season(tx, id, season => season.declare_ready(tx.user_id, ready.day, tx.now))
-    http.json_of(200, views.of_season(id, season, caller.id))
+    state.change_season(tx, id, season => season.declare_ready(tx.user_id, ready.day, tx.now))
+    http.json_of(200, replies.show_season(state, caller.id, id))
   })
 }
 

@@ -8,7 +8,6 @@ import ./game { Move }
 import ./progress { Progress }
 import ./refusal
 import ./review { Review }
-import ./season { Season }
 import ./state { State }
 import ./story { Story }
 import ./views { CandidatesView, SeasonView }
@@ -38,17 +37,14 @@ pub fn list_candidates(state: State, member: Str, id: Str) -> CandidatesView {
 }
 
 pub fn show_desk(state: State, member: Str, id: Str) -> Desk {
-  desk_for(state.season(member, id), member)
+  season = state.season(member, id)
+  refusal.as_error(() => desk.of_team(season.started_game(), season.player_seat(member)))
 }
 
 // Every move is answered with the team's desk as it then is.
 pub fn make_move(edit state: State, tx: Tx, id: Str, move: Move) -> Desk {
-  season = state.change_season(tx, id, season => season.play(tx.user_id, move))
-  desk_for(season, tx.user_id)
-}
-
-fn desk_for(season: Season, member: Str) -> Desk {
-  refusal.as_error(() => desk.of_team(season.started_game(), season.player_seat(member)))
+  state.change_season(tx, id, season => season.play(tx.user_id, move))
+  show_desk(state, tx.user_id, id)
 }
 
 pub fn show_progress(state: State, member: Str, id: Str) -> Progress {

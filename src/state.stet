@@ -69,17 +69,11 @@ pub fn State.join_season(edit self, tx: Tx, id: Str) {
   @seasons.put(id, season)
 }
 
-// Edits a season for one of its members, and returns it as it then is.
-pub fn State.change_season(
-  edit self,
-  tx: Tx,
-  id: Str,
-  change: fn(edit Season) fails Refusal,
-) -> Season {
+// Edits a season for one of its members.
+pub fn State.change_season(edit self, tx: Tx, id: Str, change: fn(edit Season) fails Refusal) {
   var season = @season(tx.user_id, id)
   refusal.as_error(() => change(edit season))
   @seasons.put(id, season)
-  season
 }
 
 pub fn State.leave_season(edit self, tx: Tx, id: Str) {

@@ -78,14 +78,14 @@ pub fn add_routes(edit router: http.Router<Text>) {
 
 fn set_truth(caller: SignedIn<Text>, request: Request, id: Str, truth: Truth) -> Response {
   database.write(request, caller, (state, tx) => {
-    _ = state.change_season(tx, id, season => seasons.rig(edit season, truth.game()))
+    state.change_season(tx, id, season => seasons.rig(edit season, truth.game()))
     http.text(200, truth.name)
   })
 }
 
 fn set_garbled_title(caller: SignedIn<Text>, request: Request, id: Str) -> Response {
   database.write(request, caller, (state, tx) => {
-    _ = state.change_season(tx, id, season => seasons.retitle(edit season, "a\nb"))
+    state.change_season(tx, id, season => seasons.retitle(edit season, "a\nb"))
     http.empty(204)
   })
 }
