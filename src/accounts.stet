@@ -1,4 +1,4 @@
-// Signing up, logging in and leaving.
+// Signing up, logging in and out, and deleting an account.
 import json
 import server/account
 import server/http { Anyone, NoLimit, Request, Response, SignedIn }
@@ -11,9 +11,9 @@ pub fn add_routes(edit router: http.Router<Text>) {
 
   // These hash a password, so they get a longer time limit.
   router.with(members.slow, group => {
-    group.write("POST /join", join)
+    group.write("POST /join", sign_up)
     group.write("POST /login", log_in)
-    group.write("DELETE /me", leave)
+    group.write("DELETE /me", delete_account)
   })
 
   // This removes their stored replies, and finishes any deletion that an older release began.
@@ -21,7 +21,7 @@ pub fn add_routes(edit router: http.Router<Text>) {
 }
 
 // server/members limits the rate of these two itself.
-fn join(_: Anyone<NoLimit>, request: Request) -> Response {
+fn sign_up(_: Anyone<NoLimit>, request: Request) -> Response {
   members.sign_up_by_name(request, database)
 }
 
@@ -33,17 +33,26 @@ fn log_out(caller: SignedIn<Text>, request: Request) -> Response {
   members.log_out(request, caller, database)
 }
 
-// `password_if_sent` takes one that isn't text, such as the number 12345678, for none at all.
-fn has_json_password(body: http.Body) -> Bool {
-  doc = json.parse(body.bytes) catch _ { return false }
-  doc.at("password").has_value()
+type SentPassword = missing | text(account.Password) | not_text
+
+fn read_password(request: Request, body: http.Body) -> SentPassword {
+  if account.password_if_sent(request) is some(password) { return :text(password) }
+
+  // The library also finds none if the password isn't text, such as the number 12345678.
+  doc = json.parse(body.bytes) catch _ { return :missing }
+  if doc.at("password").has_value() { :not_text } else { :missing }
 }
 
-// A password that's sent has to be right. For ten minutes after logging in, a member may send none.
-fn leave(caller: SignedIn<Text>, request: Request, body: http.Body) -> Response {
-  password = account.password_if_sent(request)
-  grace = if password is none and not has_json_password(body) { 600s } else { 0s }
-  members.confirm_caller(request, caller, password, database, grace)
+// For this long after logging in, a member may delete their account without a password.
+const grace_period = 10m
+
+// A password that's sent has to be right, and one that isn't text never is.
+fn delete_account(caller: SignedIn<Text>, request: Request, body: http.Body) -> Response {
+  match read_password(request, body) {
+    :missing => members.confirm_caller(request, caller, none, database, grace_period)
+    :text(password) => members.confirm_caller(request, caller, password, database)
+    :not_text => members.confirm_caller(request, caller, none, database)
+  }
 
   // They leave their seasons in the same change, so that no night can find them still hiring.
   database.write(request, caller, (state, tx) => {
