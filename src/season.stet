@@ -92,14 +92,14 @@ pub fn Season.leave(edit self, member: Str, now: Moment) {
   if @is_host(member) { @host = none }
   seat = @seat_of(member) else return
   if @game is none {
-    _ = @teams.remove(seat)
+    @remove_team(seat)
   } else {
     @teams[seat].recruiter = none
     @end_day_if_ready(now)
   }
 }
 
-// Later teams move up a number. Unlike leaving, this keeps a host as the host.
+// Unlike leaving, this keeps a host as the host.
 pub fn Season.give_up_team(edit self, member: Str) {
   // Before the start a recruiter can give up their own team, and that's all that changes.
   claim if old @game is none and (old self).seat_of(member) is some(seat) {
@@ -109,7 +109,14 @@ pub fn Season.give_up_team(edit self, member: Str) {
   }
 
   if @game is not none { fail Refusal.already_started }
-  _ = @teams.remove(@player_seat(member))
+  @remove_team(@player_seat(member))
+}
+
+// Later teams move up a number, so this is only for the lobby, where no team has a company yet.
+fn Season.remove_team(edit self, seat: Seat) {
+  require @game is none
+
+  _ = @teams.remove(seat)
 }
 
 // A season that hasn't started needs its host. After that, it lasts while anyone is left.
