@@ -10,24 +10,31 @@ const full_percent = 75
 // between refusals.
 const spare_pages = 128
 
+// Memory has to be polled. Many overdue nights can fall at once, and their notes mustn't take the
+// last of the room, so from this percentage on it's polled more often.
+const nearly_full_percent = full_percent - 5
+const usual_pause = 100ms
+const pause_when_nearly_full = 2ms
+
 fn has_room() -> Bool { not serving.lasts_past(full_percent, spare_pages) }
 
-// Runs `clock` until shutdown, but cancels it when room runs out, and starts it again once there's
-// some.
-pub fn run_while_there_is_some(clock: fn()) {
+fn is_nearly_full() -> Bool { serving.lasts_past(nearly_full_percent, 0) }
+
+// Runs `clock` until shutdown, but cancels it when memory is full, and starts it again once there's
+// room.
+pub fn run_while_memory_has_room(clock: fn()) {
   while not tasks.is_canceled() {
     if has_room() {
       tasks.cancel_when(clock, () => wait_until_full())
     } else {
-      _ = tasks.sleep(100ms)
+      _ = tasks.sleep(usual_pause)
     }
   }
 }
 
 fn wait_until_full() {
   while has_room() {
-    // Many overdue nights can fall at once, and their notes mustn't take the last of the room.
-    pause = if serving.lasts_past(full_percent - 5, 0) { 2ms } else { 100ms }
+    pause = if is_nearly_full() { pause_when_nearly_full } else { usual_pause }
     if tasks.sleep(pause) is not :woke { return }
   }
 

@@ -84,7 +84,7 @@ pub fn State.leave_season(edit self, tx: Tx, id: Str) {
 
 // Ends each season's day when its time is up, for as long as the server runs and has room.
 pub fn run_nights() {
-  room.run_while_there_is_some(() => {
+  room.run_while_memory_has_room(() => {
     jobs.when_due(database, state => state.seasons.times(it => it.night), State.end_day)
   })
 }
