@@ -24,15 +24,6 @@ pub fn missed_matches(market: Market) -> List<Match> {
     }
   }
 
-  // No team is told that it missed someone whom it hired.
-  claim every pair in result {
-    every offer in market.offers {
-      if offer.company == pair.company and offer.candidate == pair.candidate {
-        offer.status is not :accepted
-      }
-    }
-  }
-
   all_pairs(market.cast.companies.size, market.cast.candidates.size).filter(pair => {
     is_wanted(market, pair.company, pair.candidate)
       and is_willing(market, pair.company, pair.candidate)

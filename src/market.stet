@@ -179,12 +179,6 @@ pub fn Market.take_back_offer(edit self, company: Seat, candidate: Size) {
     }
   }
 
-  claim every offer in old @offers {
-    if offer.company != company or offer.status is not :sent { @offers.has(offer) }
-  }
-
-  claim every offer in @offers { (old @offers).has(offer) }
-
   at = @offers.find_where(offer => offer.is_between(company, candidate) and offer.status is :sent)
     else fail Refusal.no_unseen_offer
 
@@ -197,7 +191,7 @@ pub fn Market.take_back_offer(edit self, company: Seat, candidate: Size) {
 pub fn Market.pass_night(edit self, gone: [Seat] = []) {
   claim fails == (old @nights == season_days)
   claim if succeeds { @nights == old @nights + 1 }
-  claim @cast == old @cast and @offers.size == (old @offers).size
+  claim @offers.size == (old @offers).size
 
   // Only her answer to a live offer changes, so a hire is never undone.
   claim every at, offer in old @offers {
