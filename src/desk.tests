@@ -76,7 +76,7 @@ test "a desk shows the team's company, and the hours that are left today and for
     == [(1, 0, "Ada", "Fay", 2), (2, 1, "Bea", "Sol", 2), (2, 0, "Ada", "Fin", 1)]
   expect desk.interviews.map(one => one.note is none) == [false, true, true]
 
-  while not game.market.is_over() { game.pass_night() }
+  game.play_out([])
   closed = of_team(game, 1)
   expect closed.day is none and closed.panel.all(one => one.free_hours == 0)
 }

@@ -83,6 +83,6 @@ test "a team's interviews change nothing for its rivals on any night" (seed: u64
 
 test "no move is made after the season" (move: Move) {
   var game = Game(1, teams: 1, openings: 1)
-  for _ in 0..21 { game.pass_night() }
+  game.play_out([])
   expect game.play(0, move) fails :season_over
 }

@@ -1,23 +1,15 @@
 import random
 import ./game { Game }
-import ./samples { candidate, with_candidates }
-import ./season as seasons { Recruiter, Settings }
+import ./samples { candidate, now, started_season, with_candidates }
+import ./season as seasons
 import ./views
 
-const now = Moment.epoch()
 const players: List<Text> = ["ann", "bo", "cy"]
-
-fn started_by(host: Str, seed: u64 = 1) -> Season {
-  var season = Season(Settings { title: "Spring", openings: 3, day_minutes: 30 }, host)
-  for name in players { season.join(Recruiter { id: name, name: "{name}'s name" }) }
-  season.start(host, seed, now)
-  season
-}
 
 // It's day 2, and Bo's team has met Ada, who will hold his offer, Bea, who will accept it, and Cat,
 // who will decline it.
 fn met_by_bo(host: Str) -> Season {
-  var season = started_by(host)
+  var season = started_season(players, host, openings: 3)
   people = [candidate([0, 10, 20]), candidate([0, 20, 10]), candidate([9])]
   seasons.rig(edit season, Game.with_cast(1, with_candidates(people, openings: 3)))
   for her in 0..3 { season.play("bo", :interview(her, her, 1)) }
@@ -73,7 +65,7 @@ test "a host who plays sees their own moves, and a rival's only once the season 
 }
 
 test "on each day of a random season, the progress agrees with the page and the desks" (seed: u64) {
-  var rng = random.new(seed), season = started_by("host", seed)
+  var rng = random.new(seed), season = started_season(players, openings: 3, seed: seed)
   for today in 1..=21 {
     for _ in 0..9 {
       season.play(players[rng.below(3)], samples.random_move(edit rng, today)) catch _ {}

@@ -9,7 +9,7 @@ const harsh = 1
 const soft = 2
 
 fn finish(edit game: Game) -> Review {
-  while not game.market.is_over() { game.pass_night() }
+  game.play_out([])
   of_game(game)
 }
 

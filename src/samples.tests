@@ -1,4 +1,4 @@
-// Small casts and markets, for tests.
+// Small casts, markets and seasons, for tests.
 import random
 import ./cast {
   Appeal, BySkill, Candidate, Cast, Company, Day, Interviewer, Openings, Score, by_skill,
@@ -6,6 +6,7 @@ import ./cast {
 import ./game { Game, Move }
 import ./invent
 import ./market { Market }
+import ./season { Recruiter, Season, Settings }
 
 // Its panel is fair, harsh, soft and fair, with blind spots in the order of the skills.
 pub fn company(openings: Openings) -> Company {
@@ -76,6 +77,28 @@ pub fn with_specialists(
   }
 
   specialists
+}
+
+pub const now = Moment.epoch()
+
+// A season with one-hour days, which these players have joined in order. Ann's id is "ann", and her
+// name is "ann's name".
+pub fn lobby(players: [Text], host: Str = "host", openings: Openings = 1) -> Season {
+  var season = Season(Settings { title: "Spring", openings, day_minutes: 60 }, host)
+  for id in players { season.join(Recruiter { id, name: "{id}'s name" }) }
+  season
+}
+
+// Like `lobby`, but its host started it at `now`.
+pub fn started_season(
+  players: [Text],
+  host: Str = "host",
+  openings: Openings = 1,
+  seed: u64 = 1,
+) -> Season {
+  var season = lobby(players, host, openings)
+  season.start(host, seed, now)
+  season
 }
 
 // A whole season, in which companies crowd a few candidates with offers.

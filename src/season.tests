@@ -1,13 +1,9 @@
 import random
-import ./samples
-
-const now = Moment.epoch()
+import ./samples { now, started_season }
 
 // Ann and Bo are on day 2, and each has a note on the first candidate.
 fn on_second_day() -> Season {
-  var season = Season(Settings { title: "Spring", openings: 1, day_minutes: 60 }, "host")
-  for id in ["ann", "bo"] { season.join(Recruiter { id, name: id }) }
-  season.start("host", 1, now)
+  var season = started_season(["ann", "bo"])
   for id in ["ann", "bo"] { season.play(id, :interview(0, 0, 1)) }
   season.end_day(now)
   season
@@ -43,10 +39,8 @@ test "whoever leaves, and however night falls, she waits only for a recruiter wh
   seed: u64,
 ) {
   var rng = random.new(seed)
-  var season = Season(Settings { title: "Spring", openings: 3, day_minutes: 60 }, "host")
   names = List.filled_by(rng.between(1, 5), seat => "recruiter{seat}")
-  for id in names { season.join(Recruiter { id, name: id }) }
-  season.start("host", seed, now)
+  var season = started_season(names, openings: 3, seed: seed)
   while not season.started_game().market.is_over() {
     today = season.started_game().market.today()
     who = names[rng.below(names.size)]

@@ -1,10 +1,9 @@
 // These tests break each rule in `State.rules` on purpose. The routes never do, so nothing else
 // would notice if a rule were weakened or removed.
+import ./samples { now }
 
-const settings = Settings { title: "Spring", openings: 1, day_minutes: 60 }
-
-fn passes_rules(before: State, after: State, user_id: Str, now: Moment = Moment.epoch()) -> Bool {
-  var tx = saved_state.fake_tx(user_id, now)
+fn passes_rules(before: State, after: State, user_id: Str, at: Moment = now) -> Bool {
+  var tx = saved_state.fake_tx(user_id, at)
   saved_state.run_rules(before, after, edit tx)
   tx.broken_rule is none
 }
@@ -19,7 +18,7 @@ fn is_allowed<E>(user_id: Str, make_edit: fn(edit State) fails E) -> Bool {
 }
 
 fn add_season(edit state: State, host: Str, number: Int) {
-  state.seasons.put("{number}", Season(settings, host))
+  state.seasons.put("{number}", samples.lobby([], host))
 }
 
 test "only its members change a season" {
@@ -44,7 +43,7 @@ test "a member is in at most 100 seasons" {
 }
 
 test "a removed member's seasons are deleted, and nobody else's are" {
-  var state = State {}, tx = saved_state.fake_tx("ann", Moment.epoch())
+  var state = State {}, tx = saved_state.fake_tx("ann", now)
   for number, host in ["ann", "bo"] { add_season(edit state, host, number) }
   state.remove_member(edit tx, "ann")
   expect state.seasons.all().keys() == ["1"]
@@ -53,10 +52,7 @@ test "a removed member's seasons are deleted, and nobody else's are" {
 // Ann plays the season "0" alone, and it has got as far as the start of this day. She has hired
 // someone on the second night.
 fn on_day(day: Int) -> State {
-  now = Moment.epoch()
-  var season = Season(settings, "ann")
-  season.join(Recruiter { id: "ann", name: "ann" })
-  season.start("ann", 1, now)
+  var season = samples.started_season(["ann"], host: "ann")
   willing = season.started_game().market.cast.candidates.find_where(person => person.appeal[0] > 0)
     else panic("someone is interested")
 
@@ -72,10 +68,10 @@ fn on_day(day: Int) -> State {
 }
 
 test "the clock changes a season only when its night is due" {
-  expect passes_rules(on_day(1), on_day(2), "", Moment.epoch() + 60m)
-  expect not passes_rules(on_day(1), on_day(2), "", Moment.epoch() + 59m)
-  expect not passes_rules(on_day(1), on_day(2), "bo", Moment.epoch() + 60m)
-  expect not passes_rules(on_day(1), State {}, "", Moment.epoch() + 60m)
+  expect passes_rules(on_day(1), on_day(2), "", now + 60m)
+  expect not passes_rules(on_day(1), on_day(2), "", now + 59m)
+  expect not passes_rules(on_day(1), on_day(2), "bo", now + 60m)
+  expect not passes_rules(on_day(1), State {}, "", now + 60m)
 }
 
 test "a hire is never undone" {

@@ -1,8 +1,7 @@
 import ./cast { Candidate }
 import ./desk
 import ./game { Game }
-import ./samples
-import ./season { Recruiter, Settings }
+import ./samples { now }
 
 test "the candidate list and a desk give away none of the hidden truth" (other: Candidate) {
   known = samples.candidate([10, 20, 30])
@@ -57,29 +56,27 @@ test "the candidate list shows who is looking, hired or gone, and nobody who has
 }
 
 test "a season shows its settings, its clock, and who plays which company" {
-  var season = Season(Settings { title: "Spring", openings: 2, day_minutes: 30 }, "host")
-  for name in ["ann", "bo"] { season.join(Recruiter { id: "id of {name}", name }) }
+  var season = samples.lobby(["ann", "bo"], openings: 2)
   expect of_season("7", season, "host") == SeasonView {
     id: "7",
     title: "Spring",
     openings: 2,
-    day_minutes: 30,
+    day_minutes: 60,
     phase: :lobby,
     day: none,
     night_falls_at: none,
     you_host: true,
     your_team: none,
     teams: [
-      TeamView { team: 0, recruiter: "ann", is_ready: false, company: none },
-      TeamView { team: 1, recruiter: "bo", is_ready: false, company: none },
+      TeamView { team: 0, recruiter: "ann's name", is_ready: false, company: none },
+      TeamView { team: 1, recruiter: "bo's name", is_ready: false, company: none },
     ],
   }
 
-  now = Moment.epoch()
   season.start("host", 1, now)
-  season.declare_ready("id of bo", 1, now)
-  shown = of_season("7", season, "id of bo")
-  expect (shown.phase, shown.day, shown.night_falls_at) == (:playing, some(1), some(now + 30m))
+  season.declare_ready("bo", 1, now)
+  shown = of_season("7", season, "bo")
+  expect (shown.phase, shown.day, shown.night_falls_at) == (:playing, some(1), some(now + 60m))
   expect not shown.you_host and shown.your_team == 1
   expect shown.teams.map(team => team.is_ready) == [false, true]
   expect shown.teams.filter_map(team => team.company?.name)
@@ -102,10 +99,8 @@ type Event = ready | leaves | time_is_up
 test "a season in play is shown as waiting for someone, and never for someone who has left" (
   events: List<(Event, Seat)>,
 ) {
-  (now, names) = (Moment.epoch(), ["ann", "bo", "cy"])
-  var season = Season(Settings { title: "Spring", openings: 1, day_minutes: 30 }, "host")
-  for name in names { season.join(Recruiter { id: name, name }) }
-  season.start("host", 1, now)
+  names: List<Text> = ["ann", "bo", "cy"]
+  var season = samples.started_season(names)
   for (event, who) in events {
     today = of_season("7", season, "host").day else break
     match event {
