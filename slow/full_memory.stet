@@ -5,31 +5,9 @@ import json { Json }
 import settings
 import tasks
 import web
+import ../test/built_server
 
-data Login is Json { name: Text, password: Text }
-data Joined is Json { token: Text }
 data Page is Json { id: Text, day: Int? }
-
-fn start() -> exec.Child {
-  program = settings.program("PROGRAM") else panic("PROGRAM isn't set")
-  options = exec.Start {
-    output: :pipe,
-    settings: [exec.EnvVar { name: "STET_MEMORY", value: "64M" }],
-    overrides: exec.any_environment(),
-  }
-
-  :started(server) = exec.start(program, options) else panic("the server didn't start")
-  if Exec.stream(server, :output)?.next() is none { panic("the server didn't start") }
-  server
-}
-
-fn sign_up(url: Url, name: Str) -> web.Client {
-  var api = web.Client { site: web.site(url) }
-  login = Login { name, password: "a long password" }
-  token = api.post_json<Joined>("/join", json.encode(login)).token
-  api.auth = web.bearer_from_secret(copy token, url)
-  api
-}
 
 // Returns the reply's body, or none if the server has no room.
 fn post(member: web.Client, path: Url, body: Str = `{}`) -> List<u8>? {
@@ -64,9 +42,10 @@ fn fill_memory(members: [web.Client]) {
 
 fn main() {
   url = settings.url("URL") else panic("URL isn't set")
-  server = start()
-  ann = sign_up(url, "ann")
-  others = List.filled_by(300, at => sign_up(url, "recruiter{at}"))
+  small_memory = exec.EnvVar { name: "STET_MEMORY", value: "64M" }
+  server = built_server.start(exec.Start { settings: [small_memory] })
+  ann = built_server.sign_up(url, "ann")
+  others = List.filled_by(300, at => built_server.sign_up(url, "recruiter{at}"))
   id = start_season(ann, day_minutes: 1) else panic("an empty server has room")
 
   fill_memory(others)

@@ -4,9 +4,8 @@ import json { Json }
 import settings
 import unix
 import web
+import ./built_server
 
-data Login is Json { name: Text, password: Text }
-data Joined is Json { token: Text }
 data Hosted is Json { id: Text }
 data Candidate { candidate: Int, status: Text }
 data Candidates is Json { candidates: List<Candidate> }
@@ -42,15 +41,7 @@ data Progress is Json { teams: List<TeamProgress> }
 
 const team_count = 8
 const openings = 5
-
-// Starts the server, and waits until it says that it's ready.
-fn start() -> exec.Child {
-  program = settings.program("PROGRAM") else panic("PROGRAM isn't set")
-  options = exec.Start { output: :pipe, error: :inherit, overrides: exec.any_environment() }
-  :started(server) = exec.start(program, options) else panic("the server didn't start")
-  if Exec.stream(server, :output)?.next() is none { panic("the server didn't start") }
-  server
-}
+const with_its_log = exec.Start { error: :inherit }
 
 // Spends the team's hours one at a time, and keeps every opening under offer for a day at a time.
 fn play_day(team: web.Client, id: Str, seat: Int, day: Int) {
@@ -107,19 +98,11 @@ fn check_debrief(team: web.Client, id: Str, hired: [Int]) {
   }
 }
 
-fn sign_up(url: Url, name: Str) -> web.Client {
-  var api = web.Client { site: web.site(url) }
-  login = Login { name, password: "a long password" }
-  token = api.post_json<Joined>("/join", json.encode(login)).token
-  api.auth = web.bearer_from_secret(copy token, url)
-  api
-}
-
 fn main() {
   url = settings.url("URL") else panic("URL isn't set")
-  var server = start()
-  host = sign_up(url, "host")
-  teams = List.filled_by(team_count, seat => sign_up(url, "recruiter{seat}"))
+  var server = built_server.start(with_its_log)
+  host = built_server.sign_up(url, "host")
+  teams = List.filled_by(team_count, seat => built_server.sign_up(url, "recruiter{seat}"))
 
   new = json.object().put("title", "é".repeat(80)).put("openings", openings).finish()
   id = host.post_json<Hosted>("/seasons", new).id
@@ -136,7 +119,7 @@ fn main() {
     if day == 10 {
       before = teams[0].get_json<Desk>("/seasons/{id}/desk")
       _ = exec.stop(server, :kill, 0s)
-      server = start()
+      server = built_server.start(with_its_log)
       if teams[0].get_json<Desk>("/seasons/{id}/desk") != before { panic("the kill lost a move") }
     }
   }
