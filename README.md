@@ -1,26 +1,30 @@
 # The Hiring Season
 
-A recruiting game, served as a JSON API. Up to eight teams each staff an invented company over 21
-days, from one pool of candidates. By day they book interviews and make offers. By night the notes
-come back, and candidates hold, accept or decline. The final review tells the truth: whom each team
-missed, which interviewers misled it, and who would both have preferred each other. A debrief then says
-what each could have done differently.
+The Hiring Season is a game for training recruiters, served as a JSON API. Up to eight teams each staff
+an invented company over 21 days, from one pool of candidates. By day they book interviews and make
+offers. By night the notes come back, and candidates hold, accept or decline. The final review tells
+the truth: whom each team missed, which interviewers misled it, and who would both have preferred each
+other. A debrief then says what each could have done differently.
 
 The game is for training, and isn't meant for prizes. All of a season's secrets come from one 64-bit
 seed, by a generator that isn't made to resist an attack.
 
-## Running it
+## Running a season
+
+Build the server and start it:
 
     stet build
     tmp/main
 
 It listens on 127.0.0.1:8080 and saves to data/. `HOST`, `PORT` and `DATA` change those.
 
-This plays a short season alone, with curl and Python, so its host joins as the only team:
+Leave it running, and paste this into a second terminal. It signs up a new account and plays a whole
+season alone, so its host joins as the only team. It needs curl 7.82 or later, and Python 3.
 
 ```sh
 field() { python3 -c "import json, sys; print(json.load(sys.stdin)['$1'])"; }
-token=$(curl -s 127.0.0.1:8080/join --json '{"name": "ann", "password": "a long password"}' | field token)
+login="{\"name\": \"ann$(date +%s)\", \"password\": \"a long password\"}"
+token=$(curl -s 127.0.0.1:8080/join --json "$login" | field token)
 api() { route=$1; shift; curl -s "127.0.0.1:8080$route" -H "Authorization: Bearer $token" "$@"; echo; }
 
 season=/seasons/$(api /seasons --json '{"title": "Spring"}' | field id)
@@ -31,8 +35,25 @@ api $season/interviews --json '{"candidate": 0, "interviewer": 2, "hours": 2}'
 api $season/ready --json '{"day": 1}'
 api $season/offers --json '{"candidate": 0, "deadline": 5}'
 for day in $(seq 2 21); do api $season/ready --json "{\"day\": $day}" > /dev/null; done
-api $season/review
+api $season/review | python3 -m json.tool
 ```
+
+It prints seven replies. Every season has its own people, so the names and scores will vary.
+
+1. Joining returns the season's page, where `phase` is `lobby` and `your_team` is 0.
+2. After the start, the page has `day` 1 and your `company`.
+3. The candidate list has a résumé for each person who has arrived, but nothing of her true skills.
+4. The booking returns your desk. `hours_left` has gone from 40 to 38, and the interview has no note yet.
+5. You're the only team, so night falls as soon as you're ready, and the page has `day` 2.
+6. The offer returns your desk again. The offer is `sent`, and the interview now has a `note`, whose
+   `fit` is what the interviewer thought of her.
+7. The review tells the truth. If she accepted, she's under `hired`, where you can compare `notes_said`
+   with her `true_fit`. `missed` shows whom you should have wanted, and `interviewers` shows how harsh
+   yours was.
+
+**To host a class,** a trainer posts to `/seasons` in the same way, but doesn't post to `/teams`. They
+give the season's `id` to the trainees, who each sign up and post to `/seasons/:id/teams`. The trainer
+then posts to `/start`, follows every team at `/progress`, and gets the review at the end.
 
 ## How to play
 
@@ -115,7 +136,7 @@ outsider gets the same 404 as for a season that doesn't exist.
 
 ## The teams' progress
 
-It lets the host coach while there's still time, so hosting shows more than playing does. A member who
+The progress lets the host coach while there's still time, so hosting shows more than playing does. A member who
 isn't the host gets `not_host`, and an outsider the same 404 as for a season that doesn't exist. The
 host gets `not_started` before the start. After that it's up to the moment, and stays open once the
 season is over.
@@ -211,7 +232,7 @@ A swap's `cause` is the first of these that applies:
 
 ### Her side of the story
 
-It shows why she chose as she did. It gives her `candidate`, `name`, `arrived_on`, `last_night` (when
+A candidate's story shows why she chose as she did. It gives her `candidate`, `name`, `arrived_on`, `last_night` (when
 she'd have walked away, even if she was hired sooner), any `hired_by`, and `companies`, her favorite
 first, and then by team number. Each has `team`, `company`, `appeal` (her old job is 0), `true_fit`
 and, oldest first:
