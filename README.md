@@ -256,110 +256,83 @@ candidate's number gets `no_such_candidate`, even if it's negative, huge or not 
 - While memory is full, someone in very many large seasons may get 503 for their list of seasons and
   507 for deleting their account, until they've left some.
 
-## How we know it's right
+## What is proved, and what is only tested
 
-**Proved about play:**
-- A candidate accepts at most one offer. It's never one that she likes less than another in her hand
-  that night, or than her old job.
-- After a night she has answered every offer, and holds at most one: the best that she had.
-- She holds an offer, or declines it as `waiting_for_better`, only if a company that she'd like more
-  had an unfilled opening as that night fell, and still has its recruiter in the season.
-- No route or job undoes a hire, for as long as its season is kept.
-- No company has more live offers and hires than openings.
-- No offer is still open after the night of its deadline.
-- No team's interviews add up to more than its hours for the season, and no booking takes an
-  interviewer past 2 hours that day.
-- Every fair *move* is allowed, and any other is refused and changes nothing. A move is booking or
-  canceling an interview, or making or taking back an offer. `Game.is_fair` in src/game.stet says
-  what's fair. An interview or an offer is recorded as it was asked for.
-- A member's move leaves every other team's interviews and offers alone.
-- A recruiter can give up their team before the start, and never after it. That removes just their
-  team, and leaves the host and the order of the others as they were.
-- A day doesn't wait for its time to run out once every recruiter is ready or has left. The exception is
-  a season that an older release saved in that state, which waits for its next nightfall.
+The core rules are proved for every input. A candidate accepts at most one offer, and never one that
+she likes less than another in hand. No company has more live offers and hires than openings. Both
+sides would prefer every missed match in the review. The season's page, the candidate list and a desk
+never show the hidden truth, or a rival's interviews and open offers. The clock, signing in, what the
+notes say and whether a candidate chooses well are only tested. The lists below have the details.
 
-**Proved about the progress:**
-- The host gets it once the season has started, and nobody else ever does.
-- It lists every team in order, and each field agrees with the season's page or that team's desk. That
-  includes the last move, and what's in both lists and in which order.
-- Until the 21st night has passed, a host who plays is shown only a rival's `team`, `recruiter`,
-  `is_ready` and `company`.
+### Proved
 
-**Proved about the review:**
-- Every member gets it once the 21st night has passed, and nobody gets it sooner.
-- Both sides would prefer each missed match in it, and no such pair is left out. A company never
-  prefers someone at or below its bar, even to a worse hire.
-- Each team's `missed` list has everyone whom it missed and nobody else, and says truly whether she'd
-  have come. There and in the missed matches, her name, her true fit and who hired her are right.
-- Each note that it blames is shown on the wrong side of the bar. For `talked_up`, the note is above 50
-  and her true fit isn't. For `talked_down`, her true fit is above 50 and the note isn't.
-- Each team is listed once, in order of score, with its real score and the candidate numbers of its hires.
+- **Her answer.** She answers every offer each night, and keeps at most one: the best that she had, and
+  only if it beats her old job. She accepts only once, and no offer stays open past its deadline.
+  She holds an offer, or declines it as `waiting_for_better`, only if a company that she'd like more had
+  an unfilled opening as that night fell, and still has its recruiter. No route or job undoes a hire
+  while its season is kept.
+- **Moves.** A move is booking or canceling an interview, or making or taking back an offer. Every fair
+  one is allowed (`Game.is_fair` in src/game.stet), and any other is refused and changes nothing. An
+  interview or an offer is recorded as asked, and no move touches a rival's. No team exceeds its
+  openings or its hours, and no booking takes an interviewer past 2 hours that day.
+- **Teams.** A recruiter can give up their team only before the start, and that removes just their team.
+  A day doesn't wait once every recruiter is ready or has left, unless an older release saved it so.
+- **The progress.** The host gets it once the season has started, and nobody else does. It lists every
+  team in order, and each field agrees with the page or that team's desk. Until the end, a host who
+  plays is shown none of a rival's moves.
+- **The review, the debrief and the stories** go to every member after the 21st night, and to nobody
+  sooner. When the review is refused, the others are refused in the same way. The review and the
+  debrief list each team once, in order, with its real score.
+- **In the review,** the missed matches and each `missed` list are exactly right as to who is in them,
+  her name, her true fit, who hired her and whether she'd have come. So are the hires' numbers. Each
+  note that it blames is shown on the wrong side of the bar, in the direction that its `effect` gives.
+- **In the debrief,** the par hires give nobody two jobs, overfill no company and leave no missed match.
+  Each is above the bar and would leave her old job, and `par` is their score. No way of filling a
+  team's openings from its hires and missed matches beats `within_reach`, and its swaps score exactly
+  that. It could make all its swaps together, or all its close calls, and each has the `gain` shown and
+  brings in nobody but a missed match. Each candidate's name and true fit are right.
+- **Secrets.** `look_alike` in src/secrecy.stet lists what each person may know. Nothing else affects the
+  page, the candidate list, a desk, the reply to a move, their refusals, or asking too early for the
+  review, the debrief or a story. On those routes nobody else can tell that a team has moved today, and
+  an outsider is answered as if the season didn't exist. The progress adds only what the teams know of
+  themselves, and for a host who plays, only at the end. Your list has only seasons that you're in.
 
-**Proved about the debrief:**
-- Every member gets it, and each candidate's story, once the 21st night has passed. Whenever the review
-  is refused, both are refused in the same way, whatever her number.
-- The par hires give nobody two jobs, overfill no company, and leave no missed match. Each is above her
-  company's bar and likes it more than her old job, and `par` is their score.
-- No way of filling a team's openings from its hires and missed matches beats `within_reach`, and its
-  swaps score exactly that.
-- A team could make all its swaps together, or all its close calls. Only a missed match comes in, only
-  a hire or an empty opening goes, nobody is swapped twice, and each `gain` is the real rise in score.
-- Each team is listed once, in order of score less par, with its real score. Each person's name and
-  true fit are right.
+Two more rules are checked on every save. Only its members and its clock change a season, apart from
+someone joining it, and nobody is in more than 100 seasons.
 
-**Proved about secrets,** on every day, for a team, a host with no team and an outsider.
-`look_alike` in src/secrecy.stet lists what each may know, and all else is secret: the seed, the
-truth about candidates and interviewers, and a rival's needs, interviews, and open or declined offers.
-- The season's page, the candidate list, a desk and the reply to a move give no secret away, even when
-  they're refused. Nor does asking too early for the review, the debrief or a story.
-- On all those routes, an outsider is answered as if the season didn't exist, even once it's over.
-- Nobody else can tell from those routes that a team has moved today.
-- The progress gives no secret away either, except that a host with no team may learn from it what the
-  teams know of themselves. So may a host who plays, once the season is over.
-- The list of your seasons has only the pages of seasons that you're in.
+### Where the proofs stop
 
-These say nothing of nights, whose notes and answers are meant to depend on secrets (see NOTES.md).
-Nor do they cover how long a reply takes, or what can be guessed from what's public.
+- They cover calls that return, and not panics. The store is trusted to read back what it saved.
+- Those about replies end at src/replies.stet, so signing in, the handlers and writing JSON are only
+  tested.
+- Those about secrets say nothing of nights, whose notes and answers are meant to depend on secrets. Nor
+  do they cover how long a reply takes, or what can be guessed from what's public.
+- They take the saved season's word for who hosts, plays, is ready or has left, and for the number of
+  openings. That those match what people asked for is only tested, as is that deleting an account takes
+  it out of every season at once.
+- They speak of accounts, so one person with two can host with one and play with the other.
 
-**Where the proofs stop.** They cover calls that return, and not panics. Those about replies end at
-src/replies.stet. Signing in, the handlers that pass it the caller and the move, and writing JSON are
-only tested. The store is trusted to read back what it saved.
+### Only tested
 
-They also take the saved season's word for who hosts, who plays, who is ready or has left, and how many
-openings a company has. That those match what people asked for is only tested, as is that deleting an
-account takes it out of every season at once. And they speak of accounts: one person with two can host
-with one and play with the other.
+- **Play.** Tests check that she holds, accepts or gambles when she should, since a night on which she
+  told everyone `not_interested` would meet the proofs. They also cover inventing the cast, what the
+  notes say, which reason a refusal gives, and the values on the page, the candidate list and the desk.
+- **The clock.** Simulations check that night falls on time and no sooner until the season ends, that an
+  outage, a full disk or full memory costs at most one day, and that moves and nights survive races,
+  crashes and a failing disk.
+- **The rest of the review and the debrief** is compared with plain versions on random seasons, and each
+  story with the desks. That covers the interviewers, which notes are blamed and how they're quoted,
+  `notes_said`, `why`, a hire's name and fit, and the other lists' order, ties and lack of repeats. It
+  also covers that par comes from the companies' asking, who is in each swap and close call, and its `cause`.
+- **The other secrets.** Three tests play all 21 days in two worlds with different secrets. They and
+  others check that candidates stay hidden until they arrive, that a team's interviews change nothing
+  for its rivals at night, and that the other routes give nothing away.
+- **Accounts and input.** Tests check that a wrong password never deletes an account, which titles are
+  refused, and the limit of 2,000 keys.
 
-**Checked on every save:** only its members and its clock change a season (apart from someone joining
-it), and nobody is in more than 100 seasons.
+`stet prove --thorough` runs the proofs, and `stet test --thorough --scripts` runs the tests, including
+test/run.stet, which plays the largest season against the built server. They skip slow/full_memory.stet,
+which fills real memory, so run that after an upgrade of Stet:
 
-**Only tested:**
-- That a candidate does hold her best offer, accept it or gamble when she should. A night on which she
-  told everyone `not_interested` would meet the proofs above.
-- That night falls on time, and no sooner than it should, and that the clock keeps running until the
-  21st night.
-- That an outage, a full disk or full memory costs at most one day. The tests simulate those, and
-  slow/full_memory.stet fills real memory. The gate skips it, so run it after an upgrade of Stet:
-
-      stet build
-      PROGRAM=tmp/main DATA=$(mktemp -d) PORT=8091 URL=http://127.0.0.1:8091 stet run slow/full_memory.stet
-- Inventing the cast, what the notes say, and which reason a refusal gives. Every season has its own
-  cast and panels, each interview has its own luck, and she favors the perk that she cares about.
-- That the desk, the candidate list and the season's page show the right values.
-- The rest of the review: the interviewers, which of the wrong notes are blamed and that they're quoted
-  rightly, `notes_said`, `why`, a hire's name and fit, and the order of the other lists and that they
-  have no repeats. The whole review is compared with a plain one (src/review_model.tests) on random
-  seasons, and no note in it may be one that its team couldn't have acted on.
-- The rest of the debrief: that par is the outcome of the companies' asking, and not some other set of
-  hires with no missed match, who is swapped for whom, each `cause`, whom the close calls bring in, the
-  `panel`, and the order and ties in a team's lists. So is all that a story says. On random seasons,
-  the debrief is compared with a plain one (src/debrief_model.tests), and each story with the desks.
-  Each `no_chance` there is also checked against the offers that the game would have allowed.
-- That candidates stay hidden until they arrive, that a team's interviews change nothing for its
-  rivals at night, and that the other routes keep the secrets. Three tests play all 21 days through
-  the routes in two worlds with different secrets, and compare what a rival, the host and a stranger
-  are sent. In one, the host is a rival too.
-- That a wrong password never deletes an account, and which titles are refused.
-- The limit of 2,000 keys, which the server library enforces.
-- That moves and nights survive races, crashes and a failing disk. test/run.stet plays the largest
-  season against the built server.
+    stet build
+    PROGRAM=tmp/main DATA=$(mktemp -d) PORT=8091 URL=http://127.0.0.1:8091 stet run slow/full_memory.stet
